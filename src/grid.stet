@@ -1,0 +1,119 @@
+// Places on a sheet: cells, strips of cells and rectangles.
+
+// A sheet ends at XFD1048576, as it does in the common spreadsheets.
+pub const max_rows = 1_048_576
+pub const max_columns = 16_384
+
+// The number of a row or a column.
+pub type Position = Int where 1 <= it <= max_rows
+
+// Addresses sort in reading order.
+pub data Address { row: Position, column: Position }
+
+pub Address is Ordered
+
+pub Address is Shown {
+  fn text(self) -> Text { "{column_letters(@column)}{@row}" }
+}
+
+pub fn column_letters(column: Position) -> Text {
+  var letters = "", rest: Int = column
+  while rest > 0 {
+    letters = "{Char(u8((rest - 1) % 26) + 'A')}{letters}"
+    rest = (rest - 1) / 26
+  }
+
+  letters
+}
+
+pub fn read_column(letters: Str) -> Position? {
+  var column = 0
+  for letter in letters.upper_ascii().bytes {
+    if letter is not 'A'..='Z' { return none }
+    column = column * 26 + Int(letter - 'A') + 1
+    if column > max_columns { return none }
+  }
+
+  Position.of(column)
+}
+
+pub fn read_row(digits: Str) -> Position? { Position.of(try digits.parse_digits(10)) }
+
+// The way that a formula was copied. A *line* is a column for `down`, and a row for `across`.
+pub type Axis = down | across
+
+pub fn Axis.other(self) -> Axis {
+  if self is :down { :across } else { :down }
+}
+
+pub fn Axis.address(self, line: Position, position: Position) -> Address {
+  claim result.line(self) == line and result.position(self) == position
+
+  match self {
+    :down => Address { row: position, column: line }
+    :across => Address { row: line, column: position }
+  }
+}
+
+pub fn Address.position(self, axis: Axis) -> Position {
+  if axis is :down { @row } else { @column }
+}
+
+pub fn Address.line(self, axis: Axis) -> Position { @position(axis.other()) }
+
+// Returns none beyond the edge of the sheet.
+pub fn Address.moved(self, axis: Axis, steps: Int) -> Address? {
+  axis.address(@line(axis), try Position.of(@position(axis) + steps))
+}
+
+// Neighboring cells in one column or one row.
+pub data Strip { axis: Axis, line: Position, first: Position, last: Position } where first <= last
+
+pub fn Strip.single(axis: Axis, cell: Address) -> Strip {
+  Strip { axis, line: cell.line(axis), first: cell.position(axis), last: cell.position(axis) }
+}
+
+pub fn Strip.length(self) -> Int { @last - @first + 1 }
+
+pub fn Strip.at(self, position: Position) -> Address { @axis.address(@line, position) }
+
+pub fn Strip.start(self) -> Address { @at(@first) }
+
+pub fn Strip.end(self) -> Address { @at(@last) }
+
+pub fn Strip.cells(self) -> List<Address> { List.filled_by(@length(), step => @at(@first + step)) }
+
+pub data Area { top: Position, left: Position, bottom: Position, right: Position }
+
+// The rectangle that has these opposite corners, in either order.
+pub fn Area.between(a: Address, b: Address) -> Area {
+  claim result.has(a) and result.has(b)
+
+  Area {
+    top: min(a.row, b.row),
+    left: min(a.column, b.column),
+    bottom: max(a.row, b.row),
+    right: max(a.column, b.column),
+  }
+}
+
+pub fn Area.has(self, cell: Address) -> Bool {
+  @top <= cell.row <= @bottom and @left <= cell.column <= @right
+}
+
+// The keys of `cells` that are in the area, in reading order.
+pub fn Area.filled<T>(self, cells: Map<Address, T>) -> List<Address> {
+  // A range such as A1:XFD1048576 is far too large to walk.
+  if (@bottom - @top + 1) * (@right - @left + 1) > cells.size {
+    return cells.keys().filter(cell => @has(cell)).sorted()
+  }
+
+  var found = List<Address>()
+  for row in @top..=@bottom {
+    for column in @left..=@right {
+      if cells.has(Address { row, column }) { found.push(Address { row, column }) }
+    }
+  }
+
+  found
+}
