@@ -1,0 +1,98 @@
+// A formula is stored apart from the cell that it's in, so that all of its copies are equal.
+import ./grid { Address, Area, Axis, Position }
+import ./value { Value }
+
+pub type Offset = Int where -grid.max_rows < it < grid.max_rows
+
+// The row or the column of a reference. It's fixed if it was written with a `$`.
+pub type Index = fixed(Position) | relative(Offset)
+
+pub data Reference { row: Index, column: Index }
+
+// A higher precedence binds tighter. Each symbol comes before any shorter one that it starts with.
+pub table Operator | symbol: Str | precedence: Int {
+  not_equal        | "<>"        | 1
+  at_most          | "<="        | 1
+  at_least         | ">="        | 1
+  equal            | "="         | 1
+  less             | "<"         | 1
+  greater          | ">"         | 1
+  add              | "+"         | 2
+  subtract         | "-"         | 2
+  multiply         | "*"         | 3
+  divide           | "/"         | 3
+  power            | "^"         | 4
+}
+
+// A function with no greatest count of arguments takes ranges too.
+pub table Function | word: Str   | fewest: Int | most: Int? {
+  sum              | "sum"       | 1           | none
+  average          | "average"   | 1           | none
+  least            | "min"       | 1           | none
+  greatest         | "max"       | 1           | none
+  all_true         | "and"       | 1           | none
+  any_true         | "or"        | 1           | none
+  opposite         | "not"       | 1           | 1
+  choose           | "if"        | 2           | 3
+  absolute         | "abs"       | 1           | 1
+  round            | "round"     | 2           | 2
+  round_down       | "rounddown" | 2           | 2
+  round_up         | "roundup"   | 2           | 2
+}
+
+pub type Formula =
+  | literal(Value)
+  | cell(Reference)
+  | range(Reference, Reference)
+  | negate(Formula)
+  | binary(Operator, Formula, Formula)
+  | call(Function, List<Formula>)
+
+// The index by which a formula at `home` names `target`.
+pub fn Index.to(target: Position, home: Position, is_fixed: Bool) -> Index {
+  // In a copy of the formula, a fixed index stays put, and a relative one moves as far as the copy.
+  claim every pasted: Position {
+    if is_fixed {
+      result.resolve(pasted) == target
+    } else if 1 <= target + pasted - home <= 1_048_576 {
+      result.resolve(pasted) is some(found) and found == target + pasted - home
+    } else {
+      result.resolve(pasted) is none
+    }
+  }
+
+  if is_fixed { :fixed(target) } else { :relative(target - home) }
+}
+
+pub fn Index.resolve(self, home: Position) -> Position? {
+  match self {
+    :fixed(position) => position
+    :relative(offset) => Position.of(home + offset)
+  }
+}
+
+// The cell that this names from `home`, or none if that's off the sheet.
+pub fn Reference.resolve(self, home: Address) -> Address? {
+  Address { row: try @row.resolve(home.row), column: try @column.resolve(home.column) }
+}
+
+pub fn Reference.index(self, axis: Axis) -> Index {
+  if axis is :down { @row } else { @column }
+}
+
+// The opposite corners of everything that the formula mentions. A lone cell is both corners.
+pub fn Formula.corners(self) -> List<(Reference, Reference)> {
+  match self {
+    :literal(_) => []
+    :cell(reference) => [(reference, reference)]
+    :range(from, to) => [(from, to)]
+    :negate(operand) => operand.corners()
+    :binary(_, left, right) => left.corners() + right.corners()
+    :call(_, arguments) => arguments.flat_map(argument => argument.corners())
+  }
+}
+
+// The areas that the formula mentions when it's in the cell `home`.
+pub fn Formula.areas(self, home: Address) -> List<Area> {
+  @corners().filter_map(((from, to)) => Area.between(try from.resolve(home), try to.resolve(home)))
+}

@@ -1,0 +1,21 @@
+// What a cell can show.
+import ./number { Number }
+
+pub table Fault    | code: Str {
+  division_by_zero | "#DIV/0!"
+  wrong_type       | "#VALUE!"
+  bad_number       | "#NUM!"
+  bad_reference    | "#REF!"
+  not_available    | "#N/A"
+}
+
+pub type Value = blank | number(Number) | text(Text) | fault(Fault)
+
+pub fn Value.shown(self) -> Text {
+  match self {
+    :blank => ""
+    :number(amount) => number.show(amount)
+    :text(text) => text
+    :fault(fault) => fault.code
+  }
+}
