@@ -58,6 +58,12 @@ pub fn multiply(a: Number, b: Number) -> Number? {
 
 pub fn divide(a: Number, b: Number) -> Number? { Number.from_ratio(a.units, b.units, :half_up) }
 
+// The exact total, divided by `count`. Only the answer has to fit.
+pub fn total_over(numbers: [Number], count: Int) -> Number? {
+  total = numbers.sum(number => i128(number.units))
+  Number.units(try Int.of(try total.div_round(count, :half_up)))
+}
+
 // The exact power, rounded once.
 pub fn power(base: Number, exponent: Int) -> Number? {
   if not (-max_exponent <= exponent <= max_exponent) { return none }

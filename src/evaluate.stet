@@ -1,0 +1,153 @@
+// What a formula means.
+import unicode
+import ./formula { Formula, Function, Operator, Reference }
+import ./grid { Address, Area }
+import ./number { Number }
+import ./value { Fault, Value }
+
+// A cell that isn't here is blank.
+pub type Values = Map<Address, Value>
+
+// What the cell `home` shows when it holds `written`.
+pub fn value_of(written: Formula, home: Address, values: Values) -> Value {
+  if written is :literal(constant) { return constant }
+
+  found = Context { home, values }.value(written) catch fault { :fault(fault) }
+  if found is :blank { :number(0) } else { found }
+}
+
+type Context { home: Address, values: read Values }
+
+fn Context.value(self, written: Formula) -> Value {
+  match written {
+    :literal(constant) => unless_fault(constant)
+    :cell(reference) => @cell(@locate(reference))
+    :range(_, _) => panic("the parser allows a range only as an argument of a function of lists")
+    :negate(operand) => fitted(number.subtract(0, @number(operand)))
+    :binary(operator, left, right) => apply(operator, @value(left), @value(right))
+    :call(function, arguments) => @call(function, arguments)
+  }
+}
+
+fn Context.locate(self, reference: Reference) -> Address {
+  reference.resolve(@home) else fail Fault.bad_reference
+}
+
+fn Context.cell(self, cell: Address) -> Value { unless_fault(@values.get(cell) else :blank) }
+
+fn Context.number(self, written: Formula) -> Number { as_number(@value(written)) }
+
+// As in a spreadsheet, a cell that holds text or nothing is left out of a list.
+fn Context.numbers(self, arguments: [Formula]) -> List<Number> {
+  var numbers = List<Number>()
+  for argument in arguments {
+    match argument {
+      :cell(_) => if @value(argument) is :number(amount) { numbers.push(amount) }
+      :range(from, to) => for cell in Area.between(@locate(from), @locate(to)).filled(@values) {
+        if @cell(cell) is :number(amount) { numbers.push(amount) }
+      }
+      else => numbers.push(@number(argument))
+    }
+  }
+
+  numbers
+}
+
+fn Context.call(self, function: Function, arguments: [Formula]) -> Value {
+  match function {
+    :sum => fitted(number.total_over(@numbers(arguments), 1))
+    :average => average(@numbers(arguments))
+    :least => :number(@numbers(arguments).min() else 0)
+    :greatest => :number(@numbers(arguments).max() else 0)
+    :all_true => truth(@conditions(arguments).all(holds => holds))
+    :any_true => truth(@conditions(arguments).has(true))
+    :opposite => truth(@number(arguments[0]) == 0)
+    :choose => @choose(arguments)
+    :absolute => absolute(@number(arguments[0]))
+    :round => @round(arguments, :half_up)
+    :round_down => @round(arguments, :down)
+    :round_up => @round(arguments, :up)
+  }
+}
+
+fn Context.conditions(self, arguments: [Formula]) -> List<Bool> {
+  numbers = @numbers(arguments)
+  if numbers.is_empty() { fail Fault.wrong_type }
+  numbers.map(amount => amount != 0)
+}
+
+// A fault in the branch that isn't chosen doesn't count.
+fn Context.choose(self, arguments: [Formula]) -> Value {
+  if @number(arguments[0]) != 0 { return @value(arguments[1]) }
+  if arguments.get(2) is some(otherwise) { @value(otherwise) } else { truth(false) }
+}
+
+fn Context.round(self, arguments: [Formula], rounding: Round) -> Value {
+  fitted(number.round(@number(arguments[0]), @number(arguments[1]).to_int(:down), rounding))
+}
+
+fn apply(operator: Operator, left: Value, right: Value) -> Value {
+  match operator {
+    :add => fitted(number.add(as_number(left), as_number(right)))
+    :subtract => fitted(number.subtract(as_number(left), as_number(right)))
+    :multiply => fitted(number.multiply(as_number(left), as_number(right)))
+    :divide => divide(as_number(left), as_number(right))
+    :power => power(as_number(left), as_number(right))
+    :equal => truth(not is_less(left, right) and not is_less(right, left))
+    :not_equal => truth(is_less(left, right) or is_less(right, left))
+    :less => truth(is_less(left, right))
+    :greater => truth(is_less(right, left))
+    :at_most => truth(not is_less(right, left))
+    :at_least => truth(not is_less(left, right))
+  }
+}
+
+// Numbers come before text, case is ignored, and a blank equals both 0 and "".
+fn is_less(left: Value, right: Value) -> Bool {
+  match (left, right) {
+    (:text(a), :text(b)) => unicode.lower(a) < unicode.lower(b)
+    (:blank, :text(b)) => not b.is_empty()
+    (:text(_), _) => false
+    (_, :text(_)) => true
+    else => as_number(left) < as_number(right)
+  }
+}
+
+fn divide(a: Number, b: Number) -> Value {
+  if b == 0 { fail Fault.division_by_zero }
+  fitted(number.divide(a, b))
+}
+
+fn power(base: Number, exponent: Number) -> Value {
+  if base == 0 and exponent < 0 { fail Fault.division_by_zero }
+  fitted(number.power(base, number.to_whole(exponent) else fail Fault.bad_number))
+}
+
+fn average(numbers: [Number]) -> Value {
+  if numbers.is_empty() { fail Fault.division_by_zero }
+  fitted(number.total_over(numbers, numbers.size))
+}
+
+fn absolute(amount: Number) -> Value {
+  if amount < 0 { fitted(number.subtract(0, amount)) } else { :number(amount) }
+}
+
+fn as_number(found: Value) -> Number {
+  match found {
+    :blank => 0
+    :number(amount) => amount
+    :text(_) => fail Fault.wrong_type
+    :fault(fault) => fail fault
+  }
+}
+
+fn unless_fault(found: Value) -> Value {
+  if found is :fault(fault) { fail fault }
+  found
+}
+
+fn fitted(amount: Number?) -> Value { :number(amount else fail Fault.bad_number) }
+
+fn truth(holds: Bool) -> Value {
+  :number(if holds { 1 } else { 0 })
+}
