@@ -1,0 +1,101 @@
+// A grid of cells, read from CSV and calculated a cell at a time.
+import csv
+import graph
+import ./cell as typed_cell
+import ./evaluate { Values }
+import ./formula { Formula }
+import ./grid { Address, Position }
+
+// Why an input can't be used, in words for the user.
+pub data Refusal { message: Text }
+
+// The cells that aren't blank, in reading order. None of them depends on itself.
+pub type Sheet { pub readonly cells: Map<Address, Formula>, pub readonly values: Values }
+
+pub type Kind = blank | label | constant | formula
+
+pub fn Sheet.parse(text: Str) -> Sheet {
+  cells = parse_cells(text)
+  var values = Values()
+  for cell in calculation_order(cells) {
+    written = cells.get(cell) else panic("the order lists the sheet's cells")
+    values[cell] = evaluate.value_of(written, cell, values)
+  }
+
+  Sheet { cells, values }
+}
+
+pub fn Sheet.at(self, cell: Address) -> Formula { @cells.get(cell) else :literal(:blank) }
+
+pub fn Sheet.kind(self, cell: Address) -> Kind {
+  match @cells.get(cell) {
+    none => :blank
+    some(:literal(:text(_))) => :label
+    some(:literal(_)) => :constant
+    some(_) => :formula
+  }
+}
+
+// The cells that a cell's formula mentions, apart from blank ones.
+pub fn Sheet.sources(self, cell: Address) -> List<Address> { sources(@cells, cell) }
+
+fn sources(cells: Map<Address, Formula>, cell: Address) -> List<Address> {
+  written = cells.get(cell) else return []
+  written.areas(cell).flat_map(area => area.filled(cells))
+}
+
+fn parse_cells(text: Str) -> Map<Address, Formula> {
+  var reader = csv.reader_with_blank_lines(text, ',')
+  rows = reader.read_all() catch e { fail Refusal { message: "{e}" } }
+
+  var cells = Map<Address, Formula>()
+  for row_index, row in rows {
+    for column_index, typed in row {
+      if typed.is_blank() { continue }
+      if row_index >= grid.max_rows or column_index >= grid.max_columns {
+        fail Refusal { message: "row {row_index + 1} has a cell beyond XFD1048576" }
+      }
+
+      cell = Address { row: row_index + 1, column: column_index + 1 }
+      cells[cell] = typed_cell.parse(typed, cell) catch e {
+        fail Refusal { message: "{cell}: {e.message}" }
+      }
+    }
+  }
+
+  cells
+}
+
+fn calculation_order(cells: Map<Address, Formula>) -> List<Address> {
+  addresses = cells.keys()
+  var nodes = Map<Address, Int>()
+  for node, cell in addresses { nodes[cell] = node }
+
+  needs = graph.Graph.of(addresses, (edges, cell) => {
+    for source in sources(cells, cell) {
+      edges.add(nodes.get(source) else panic("a source isn't blank"))
+    }
+  })
+
+  order = needs.reverse_toposort() catch cycle {
+    path = cycle.nodes.map(node => "{addresses[node]}")
+    fail Refusal { message: "circular reference: {path.join(" -> ")} -> {path[0]}" }
+  }
+
+  order.map(node => addresses[node])
+}
+
+// The values as CSV, in which each row ends at its last filled cell.
+pub fn to_csv(values: Values) -> Text {
+  var rows = List<List<Text>>()
+  for cell, value in values {
+    rows.grow_to(cell.row, [])
+    edit row = rows[cell.row - 1]
+    row.grow_to(cell.column, "")
+    row[cell.column - 1] = value.shown()
+  }
+
+  var text = ""
+  for row in rows { csv.add_exact_row(edit text, row, ',', line_ending: :lf) }
+  text
+}
