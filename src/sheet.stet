@@ -4,13 +4,17 @@ import graph
 import ./cell as typed_cell
 import ./evaluate { Values }
 import ./formula { Formula }
-import ./grid { Address, Position }
+import ./grid { Address, Axis, Position }
 
 // Why an input can't be used, in words for the user.
 pub data Refusal { message: Text }
 
 // The cells that aren't blank, in reading order. None of them depends on itself.
-pub type Sheet { pub readonly cells: Map<Address, Formula>, pub readonly values: Values }
+pub type Sheet {
+  pub readonly cells: Map<Address, Formula>,
+  pub readonly values: Values,
+  with_figures: Set<(Axis, Position)>,  // The rows and columns that hold more than labels.
+}
 
 pub type Kind = blank | label | constant | formula
 
@@ -22,7 +26,13 @@ pub fn Sheet.parse(text: Str) -> Sheet {
     values[cell] = evaluate.value_of(written, cell, values)
   }
 
-  Sheet { cells, values }
+  var with_figures = Set<(Axis, Position)>()
+  for cell, written in cells {
+    if written is :literal(:text(_)) { continue }
+    for axis in Axis.all { _ = with_figures.add((axis, cell.position(axis))) }
+  }
+
+  Sheet { cells, values, with_figures }
 }
 
 pub fn Sheet.at(self, cell: Address) -> Formula { @cells.get(cell) else :literal(:blank) }
@@ -34,6 +44,11 @@ pub fn Sheet.kind(self, cell: Address) -> Kind {
     some(:literal(_)) => :constant
     some(_) => :formula
   }
+}
+
+// Whether, going along `axis`, this cell is in a row or column of nothing but labels and blanks.
+pub fn Sheet.is_divider(self, cell: Address, axis: Axis) -> Bool {
+  not @with_figures.has((axis, cell.position(axis)))
 }
 
 // The cells that a cell's formula mentions, apart from blank ones.

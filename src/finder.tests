@@ -1,0 +1,54 @@
+const pension: [u8] = embed "../examples/pension.csv"
+
+// Each region, with a ! before each of its exceptions.
+fn found(text: Str) -> Text {
+  find_regions(Sheet.parse(text))
+    .map(each => {
+      odd = each.exceptions.keys().map(position => "!{each.strip.at(position)}")
+      "{each.strip.start()}:{each.strip.end()}{odd.join("")}"
+    })
+    .join(" ")
+}
+
+// Column A holds numbers, and each letter of `plan` fills a cell of column B.
+fn found_in_column(plan: Str) -> Text {
+  var text = ""
+  for index, letter in plan.bytes {
+    typed = match letter {
+      'p' => "=A{index + 1}*2"
+      'q' => "=A{index + 1}*3"
+      '$' => "=$A{index + 1}*2"
+      else => "{Char(letter)}"
+    }
+
+    text.add("1,{typed}\n")
+  }
+
+  found(text)
+}
+
+expect found(pension.utf8_lossy()) == "D7:D46!D25 E7:E46 F7:F46!F33 A8:A46 B8:B46!B19 C8:C46"
+
+test "anything between copies is an exception, even with the same value" {
+  expect found_in_column(each("pp2pp", "ppqpp", "pp$pp", "pp pp", "ppxpp")) == "B1:B5!B3"
+  expect found_in_column("p7p") == "B1:B3!B2"
+  expect found_in_column("pqqppp") == "B1:B6!B2!B3"
+  expect found_in_column("pp7777p") == "B1:B7!B3!B4!B5!B6"
+}
+
+expect found_in_column(each("p", "777", "p777p")) == ""
+
+test "a change of rule starts a new region" {
+  expect found_in_column("ppppqqq") == "B1:B4 B5:B7"
+  expect found_in_column("ppqpppqqqqqqq") == "B1:B6!B3 B7:B13"
+  expect found_in_column("ppppqqqpppp") == "B1:B11!B5!B6!B7"
+}
+
+test "a row of headings or an empty row ends a table" {
+  expect found("1,=A1\n1,=A2\n{each("", "Age,Pay")}\n1,=A4\n1,=A5") == "B1:B2 B4:B5"
+}
+
+test "formulas may be copied across" {
+  expect found("Year,1,=B1+1,=C1+1,=D1+1,=E1+1,=F1+1\nAge,1,=B2+1,=C2+1,9,=E2+1,=F2+1")
+    == "C1:G1 C2:G2!E2"
+}
