@@ -1,6 +1,6 @@
 // Guesses where formulas were copied. A poor guess makes a longer program, but never a wrong one,
 // since a Region keeps whatever doesn't match.
-import ./formula { Formula }
+import ./formula { Formula, Reference }
 import ./grid { Address, Axis, Position, Strip }
 import ./region { Region }
 import ./sheet { Sheet }
@@ -39,7 +39,13 @@ fn main_axis(copies: [Address]) -> Axis {
 fn Finder.add_regions(edit self, pattern: Formula, copies: [Address], axis: Axis) {
   free = copies.filter(cell => not @taken.has(cell))
   for _, in_line in free.group_by(cell => cell.line(axis)) {
-    for strip in @strips_through(in_line, axis) {
+    for core in @strips_through(in_line, axis) {
+      strip = Strip {
+        ..core,
+        first: core.first - @edits_beyond(core, pattern, -1),
+        last: core.last + @edits_beyond(core, pattern, 1),
+      }
+
       @taken.extend(strip.cells())
       @regions.push(Region.over(@source, strip, pattern))
     }
@@ -98,4 +104,55 @@ fn Finder.is_wall(self, gap: Gap) -> Bool {
 
   rivals = inside.filter(cell => @source.kind(cell) is :formula).group_by(cell => @source.at(cell))
   rivals.any((_, rival) => rival.size >= rule_change_copies and rival.size > gap.shorter_side)
+}
+
+// Counts the cells past one end of the copies that look like copies edited by hand. They have to
+// be told from starting values, totals, a run of data and a change of rule.
+fn Finder.edits_beyond(self, core: Strip, pattern: Formula, step: Int) -> Int {
+  var edits = 0, edge = if step < 0 { core.start() } else { core.end() }
+  while edge.moved(core.axis, step) is some(cell) {
+    is_edit = not @taken.has(cell)
+      and @source.kind(cell) is :constant | :formula
+      and @source.at(cell) != pattern
+      and not @is_total(cell, core)
+      and not @starts_rule(cell, core.axis, step)
+      and @would_fit(pattern, cell, core)
+    if not is_edit { break }
+
+    edits += 1
+    if edits >= core.length() { return 0 }
+    edge = cell
+  }
+
+  edits
+}
+
+fn Finder.is_total(self, cell: Address, core: Strip) -> Bool {
+  areas = @source.at(cell).areas(cell)
+  areas.any(area => area.has(core.start())) and areas.any(area => area.has(core.end()))
+}
+
+// This allows for one exception among the new rule's first copies.
+fn Finder.starts_rule(self, cell: Address, axis: Axis, step: Int) -> Bool {
+  ahead = List.filled_by(rule_change_copies + 1, distance => cell.moved(axis, step * distance))
+  copies = ahead.count(next => next is some(other) and @source.at(other) == @source.at(cell))
+  @source.kind(cell) is :formula and copies >= rule_change_copies
+}
+
+// Whether a copy of the pattern would make sense in this cell.
+fn Finder.would_fit(self, pattern: Formula, cell: Address, core: Strip) -> Bool {
+  if pattern.areas(cell).any(area => area.has(cell)) { return false }
+
+  pattern.corners()
+    .all(((from, to)) => @finds_input(from, cell, core) and @finds_input(to, cell, core))
+}
+
+// A label or a blank counts as an input only if a real copy reads one too.
+fn Finder.finds_input(self, reference: Reference, cell: Address, core: Strip) -> Bool {
+  target = reference.resolve(cell) else return false
+  kind = @source.kind(target)
+  if kind is :constant | :formula { return not @is_total(target, core) }
+
+  core.cells()
+    .any(member => reference.resolve(member) is some(usual) and @source.kind(usual) == kind)
 }

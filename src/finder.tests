@@ -52,3 +52,22 @@ test "formulas may be copied across" {
   expect found("Year,1,=B1+1,=C1+1,=D1+1,=E1+1,=F1+1\nAge,1,=B2+1,=C2+1,9,=E2+1,=F2+1")
     == "C1:G1 C2:G2!E2"
 }
+
+test "the first and last cells may be exceptions too" {
+  expect found_in_column(each("7ppp7", "qpppq")) == "B1:B5!B1!B5"
+  expect found_in_column("ppppqq") == "B1:B6!B5!B6"
+  expect found("1,,=A1+B1\n1,5,=A2+B2\n1,,7") == "C1:C3!C3"
+}
+
+test "a run of data or a new rule isn't a list of exceptions" {
+  expect found_in_column("7777ppp") == "B5:B7"
+  expect found_in_column("ppqq") == "B1:B2 B3:B4"
+  expect found_in_column("pppppq7qq") == "B1:B5 B6:B9!B7"
+}
+
+test "starting values, inputs and totals aren't exceptions" {
+  expect found("{each("", "Pay")}\n5\n=A2+1\n=A3+1\n=A4+1\n=SUM(A2:A5)") == "A3:A5"
+  expect found("=A2+1\n=A3+1\n=A4+1\n5\n=SUM(A1:A4)") == "A1:A3"
+  expect found("1,5\n1,=A2*$B$1\n1,=A3*$B$1") == "B2:B3"
+  expect found("5\n9\n=A2+1\n=A3+1\n=A4+1") == "A2:A5!A2"
+}
