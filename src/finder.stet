@@ -56,19 +56,15 @@ fn Finder.add_regions(edit self, pattern: Formula, copies: [Address], axis: Axis
 fn Finder.strips_through(self, copies: [Address], axis: Axis) -> List<Strip> {
   if copies.size < 2 { return [] }
 
-  cut = @split_point(copies, axis) else return [spanning(copies, axis)]
+  cut = @split_point(copies, axis) else return [Strip.spanning(axis, copies)]
   @strips_through(copies[..cut], axis) + @strips_through(copies[cut..], axis)
-}
-
-fn spanning(copies: [Address], axis: Axis) -> Strip {
-  Strip { ..Strip.single(axis, copies[0]), last: copies[copies.size - 1].position(axis) }
 }
 
 // The index of the first copy after the split. Ties go to the middle, to keep the recursion
 // shallow.
 fn Finder.split_point(self, copies: [Address], axis: Axis) -> Int? {
   gaps = List.filled_by(copies.size - 1, at => Gap {
-    span: spanning(copies[at..at + 2], axis),
+    span: Strip.spanning(axis, copies[at..at + 2]),
     copies_before: at + 1,
     shorter_side: min(at + 1, copies.size - at - 1),
   })
@@ -87,7 +83,7 @@ data Gap { span: Strip, copies_before: Int, shorter_side: Int }
 // Copies have to outnumber the cells between them. But two that touch were surely filled, and then
 // any amount of the rest may have been typed over with numbers.
 fn Finder.are_scattered(self, copies: [Address], gaps: [Gap], axis: Axis) -> Bool {
-  strip = spanning(copies, axis)
+  strip = Strip.spanning(axis, copies)
   var others = strip.length() - copies.size
   if gaps.any(gap => gap.span.length() == 2) {
     others -= strip.cells().count(cell => @source.kind(cell) is :constant)

@@ -73,6 +73,11 @@ pub fn Strip.single(axis: Axis, cell: Address) -> Strip {
   Strip { axis, line: cell.line(axis), first: cell.position(axis), last: cell.position(axis) }
 }
 
+// The strip from the first of some cells to the last. They're in order, in one line.
+pub fn Strip.spanning(axis: Axis, cells: [Address]) -> Strip {
+  Strip { ..Strip.single(axis, cells[0]), last: cells[cells.size - 1].position(axis) }
+}
+
 pub fn Strip.length(self) -> Int { @last - @first + 1 }
 
 pub fn Strip.at(self, position: Position) -> Address { @axis.address(@line, position) }
