@@ -2,12 +2,14 @@
 import cli
 import io
 import system
+import ./program
 import ./sheet { Refusal, Sheet }
 
 // Recovers loops and running values from a sheet of copied formulas.
 data Options { command: Command }
 
 type Command =
+  | run(program: cli.FileOrDash)   // run a program, and print its values as CSV
   | values(sheet: cli.FileOrDash)  // calculate a sheet cell by cell, and print its values as CSV
 
 Options is cli.Cli { command as "COMMAND" }
@@ -24,6 +26,7 @@ fn read_text(file: cli.FileOrDash) -> Text {
 
 fn output_of(command: Command) -> Text {
   match command {
+    :run(file) => sheet.to_csv(program.run(program.parse(read_text(file))))
     :values(file) => sheet.to_csv(Sheet.parse(read_text(file)).values)
   }
 }

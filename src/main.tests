@@ -27,3 +27,11 @@ test "bad input prints a reason and nothing else" with scenarios {
     expect run_command("").exit_code == 2
   })
 }
+
+test "run prints a program's values" with scenarios {
+  with_tool(() => {
+    expect run_command("run -", input: "A1 = 2\nB1 = A1 * 3") == CommandResult { stdout: "2,6\n" }
+    expect run_command("run -", input: "A1 = A1")
+      == CommandResult { exit_code: 1, stderr: "unsheet: A1 uses A1 before it's set\n" }
+  })
+}

@@ -1,0 +1,278 @@
+// Reads and runs a program. It works from the text alone, and knows nothing of the sheet.
+import scan { Scanner }
+import unicode
+import ./evaluate { Values }
+import ./formula { Formula, Function, Index, Offset, Reference }
+import ./grid { Address, Axis, Position, Strip }
+import ./parser
+import ./sheet { Refusal }
+
+// The formulas of loops are numbered in the order that they're written.
+pub type Origin = alone | loop_formula(Int) | exception
+
+pub data Assignment { cell: Address, written: Formula, origin: Origin = :alone }
+
+const keywords = [
+  "blank", "col", "column", "data", "end", "except", "false", "for", "loop", "row", "true",
+]
+
+pub fn is_reserved(word: Str) -> Bool {
+  keywords.has(word) or Function.all.any(function => function.word == word)
+}
+
+pub fn is_name_char(c: Char) -> Bool {
+  if Int(c) < 128 { return c is 'a'..='z' | 'A'..='Z' | '0'..='9' | '_' }
+  unicode.is_printable(c) and not unicode.is_punctuation_or_symbol(c)
+}
+
+// The variable of a loop along this axis.
+pub table counter(axis: Axis) -> Str {
+  :down   => "row"
+  :across => "col"
+}
+
+// The word that declares a name for a line along this axis.
+pub table line_word(axis: Axis) -> Str {
+  :down   => "column"
+  :across => "row"
+}
+
+// Returns the assignments in the order that they run, with the loops unrolled.
+pub fn parse(text: Str) -> List<Assignment> {
+  var input = scan.new(text, scan.Comments { line: "//" }), reader = Reader {}
+  while input.skip_to_token() is not none {
+    reader.read_statement(edit input) catch e {
+      fail Refusal { message: "line {e.line}: {e.message}" }
+    }
+  }
+
+  reader.assignments
+}
+
+// A cell that the program never sets is blank. One that it sets later mustn't be used yet.
+pub fn run(assignments: [Assignment]) -> Values {
+  var is_set = Map<Address, Bool>(), values = Values()
+  for step in assignments {
+    if is_set.has(step.cell) { fail Refusal { message: "{step.cell} is set twice" } }
+    is_set[step.cell] = step.written is :literal(:blank)
+  }
+
+  for step in assignments {
+    if step.written is :literal(:blank) { continue }
+    for area in step.written.areas(step.cell) {
+      if area.filled(is_set).first_where(cell => is_set.get(cell) == false) is some(early) {
+        fail Refusal { message: "{step.cell} uses {early} before it's set" }
+      }
+    }
+
+    values[step.cell] = evaluate.value_of(step.written, step.cell, values)
+    is_set[step.cell] = true
+  }
+
+  values
+}
+
+type Meaning = cell(Address) | line(Axis, Position)
+
+type Reader {
+  names: Map<Text, Meaning> = Map(),
+  assignments: List<Assignment> = [],
+  loop_formulas: Int = 0,
+}
+
+fn Reader.read_statement(edit self, edit input: Scanner) {
+  if eat_keyword(edit input, "loop") { return @read_loop(edit input) }
+  if eat_keyword(edit input, "data") { return @read_data(edit input) }
+  for axis in Axis.all {
+    if eat_keyword(edit input, line_word(axis)) { return @read_line_name(edit input, axis) }
+  }
+
+  cell = @read_target(edit input)
+  @assignments.push(@read_assignment(edit input, cell))
+}
+
+// column name @ B
+fn Reader.read_line_name(edit self, edit input: Scanner, axis: Axis) {
+  name = read_word(edit input)
+  input.expect_token("@")
+  line = read_position(edit input, axis.other())
+  @declare(input, name, :line(axis, line))
+}
+
+// A cell, or "name @ B2", which also names it.
+fn Reader.read_target(edit self, edit input: Scanner) -> Address {
+  var ahead = copy input
+  name = read_word(edit ahead)
+  if not ahead.eat_token("@") { return @read_cell(edit input) }
+
+  input = ahead
+  cell = @read_cell(edit input)
+  @declare(input, name, :cell(cell))
+  cell
+}
+
+fn Reader.declare(edit self, input: Scanner, name: Str, meaning: Meaning) {
+  if name.is_empty() or name[0].is_digit() { fail input.error("expected a name") }
+  if @names.has(name) or is_reserved(name) or as_address(name) is not none {
+    fail input.error("the name {name} is taken")
+  }
+
+  @names[name] = meaning
+}
+
+fn Reader.read_assignment(self, edit input: Scanner, cell: Address) -> Assignment {
+  input.expect_token("=")
+  Assignment { cell, written: @read_formula(edit input, none) }
+}
+
+// data A1:C1 = 1, 2, 3
+fn Reader.read_data(edit self, edit input: Scanner) {
+  start = @read_cell(edit input)
+  input.expect_token(":")
+  end = @read_cell(edit input)
+  axis = Axis.all.first_where(each => start <= end and start.line(each) == end.line(each))
+    else fail input.error("data has to run down a column or along a row")
+
+  for index, cell in Strip.spanning(axis, [start, end]).cells() {
+    input.expect_token(if index == 0 { "=" } else { "," })
+    @assignments.push(Assignment { cell, written: @read_formula(edit input, none) })
+  }
+}
+
+// loop name: row 2 to 9 ... end
+fn Reader.read_loop(edit self, edit input: Scanner) {
+  _ = read_word(edit input)
+  input.expect_token(":")
+  word = read_word(edit input)
+  axis =
+    Axis.all.first_where(each => counter(each) == word) else fail input.error("expected row or col")
+  span = read_span(edit input, axis)
+
+  var body = List<Assignment>()
+  while not eat_keyword(edit input, "end") {
+    @loop_formulas += 1
+    body.append(@read_loop_formula(edit input, axis, span))
+  }
+
+  // The sort is stable, so each turn keeps the order of the loop's lines.
+  direction = if span.from <= span.to { 1 } else { -1 }
+  body.sort_by_int(step => direction * step.cell.position(axis))
+  @assignments.append(body)
+}
+
+// name[row] = formula, then perhaps "for 3 to 9", and then any exceptions.
+fn Reader.read_loop_formula(
+  self,
+  edit input: Scanner,
+  axis: Axis,
+  whole: Span,
+) -> List<Assignment> {
+  target = @read_reference(edit input, axis) else fail input.error("expected a formula or end")
+  (:relative(0), :fixed(line)) = (target.index(axis), target.index(axis.other()))
+    else fail input.error("a loop's formula has to set name[{counter(axis)}]")
+  input.expect_token("=")
+  written = @read_formula(edit input, axis)
+
+  span = if eat_keyword(edit input, "for") { read_span(edit input, axis) } else { whole }
+  if not whole.has(span.from) or not whole.has(span.to) {
+    fail input.error("the span is outside its loop")
+  }
+
+  strip = Strip { axis, line, first: min(span.from, span.to), last: max(span.from, span.to) }
+  origin = Origin.loop_formula(@loop_formulas)
+  var steps = Map.of(strip.cells(), cell => (cell, Assignment { cell, written, origin }))
+  while eat_keyword(edit input, "except") {
+    cell = @read_cell(edit input)
+    edit step = steps.get(cell) else fail input.error("the formula above doesn't set {cell}")
+    if step.origin is :exception { fail input.error("{cell} is set twice") }
+    step = Assignment { ..@read_assignment(edit input, cell), origin: :exception }
+  }
+
+  steps.values()
+}
+
+fn Reader.read_formula(self, edit input: Scanner, loop_axis: Axis?) -> Formula {
+  if eat_keyword(edit input, "blank") { return :literal(:blank) }
+  parser.read_formula(edit input, ahead => @read_reference(edit ahead, loop_axis))
+}
+
+fn Reader.read_cell(self, edit input: Scanner) -> Address {
+  some(Reference { row: :fixed(row), column: :fixed(column) }) =
+    @read_reference(edit input, none) else fail input.error("expected a cell or a declared name")
+  Address { row, column }
+}
+
+// B2, name, name[7] or name[row - 1]
+fn Reader.read_reference(self, edit input: Scanner, loop_axis: Axis?) -> Reference? {
+  word = read_word(edit input)
+  match @names.get(word) else Meaning.cell(try as_address(word)) {
+    :cell(cell) => Reference { row: :fixed(cell.row), column: :fixed(cell.column) }
+    :line(axis, line) => {
+      input.expect_token("[")
+      index = read_index(edit input, axis, loop_axis)
+      input.expect_token("]")
+      if axis is :down {
+        Reference { row: index, column: :fixed(line) }
+      } else {
+        Reference { row: :fixed(line), column: index }
+      }
+    }
+  }
+}
+
+fn read_index(edit input: Scanner, axis: Axis, loop_axis: Axis?) -> Index {
+  if not eat_keyword(edit input, counter(axis)) { return :fixed(read_position(edit input, axis)) }
+  if loop_axis != axis {
+    fail input.error("{counter(axis)} can only be used in its loop's formulas")
+  }
+
+  sign = if input.eat_token("-") {
+    -1
+  } else if input.eat_token("+") {
+    1
+  } else {
+    return :relative(0)
+  }
+
+  distance = grid.read_row(read_word(edit input)) else fail input.error("expected a distance")
+  :relative(Offset.of(sign * distance) else fail input.error("that's farther than a sheet is long"))
+}
+
+// It runs backward if `from` is the larger.
+data Span { from: Position, to: Position }
+
+fn Span.has(self, position: Position) -> Bool { min(@from, @to) <= position <= max(@from, @to) }
+
+fn read_span(edit input: Scanner, axis: Axis) -> Span {
+  from = read_position(edit input, axis)
+  if not eat_keyword(edit input, "to") { fail input.error("expected to") }
+  Span { from, to: read_position(edit input, axis) }
+}
+
+fn read_position(edit input: Scanner, axis: Axis) -> Position {
+  word = read_word(edit input)
+  match axis {
+    :down => grid.read_row(word) else fail input.error("expected a row's number")
+    :across => grid.read_column(word) else fail input.error("expected a column's letters")
+  }
+}
+
+// Addresses are in capitals, which leaves names such as q1 free.
+const capitals = ascii_set_where(c => c is 'A'..='Z')
+
+fn as_address(word: Str) -> Address? {
+  split = word.skip(0, capitals)
+  Address { row: try grid.read_row(word[split..]), column: try grid.read_column(word[..split]) }
+}
+
+fn read_word(edit input: Scanner) -> Text {
+  _ = input.skip_to_token()
+  input.eat_chars_while(is_name_char)
+}
+
+fn eat_keyword(edit input: Scanner, keyword: Str) -> Bool {
+  var ahead = copy input
+  if read_word(edit ahead) != keyword { return false }
+  input = ahead
+  true
+}

@@ -1,0 +1,48 @@
+fn output(text: Str) -> Text {
+  sheet.to_csv(run(parse("column a @ A  column b @ B  row top @ 1\n{text}"))) catch e { e.message }
+}
+
+test "cells, names and data" {
+  expect output("rate @ B2 = 5%  // note\ndata A1:B1 = \"x//\", -2\nA2 = rate * b[1]")
+    == "x//,-2\n-0.1,0.05\n"
+}
+
+test "each turn of a loop runs its lines in order, and an exception replaces one" {
+  text = """
+    a[1] = 1
+    loop both: row 1 to 4
+      a[row] = b[row - 1] for 2 to 4
+      b[row] = sum(a[1]:a[row])
+        except b[2] = a[2] * 10
+        except b[4] = blank
+    end
+    """
+  expect output(text) == "1,1\n1,10\n10,12\n12\n"
+}
+
+expect output("C1 = 8  loop back: col B to A  top[col] = top[col + 1] / 2  end") == "2,4,8\n"
+
+test "a program in the wrong order is refused" {
+  expect output(
+    each(
+      "A1 = A2  A2 = 1",
+      "A1 = sum(A2:A9)  A2 = 1",
+      "loop x: row 1 to 2  a[row] = a[row + 1]  end",
+    )
+  ) == "A1 uses A2 before it's set"
+  expect output("A1 = 1  a[1] = 2") == "A1 is set twice"
+}
+
+test "mistakes are reported with their line" {
+  expect output("pay = 1") == "line 2: expected a cell or a declared name"
+  expect output("a @ A1 = 1") == "line 2: the name a is taken"
+  expect output("A1 = b[row]") == "line 2: row can only be used in its loop's formulas"
+  expect output("data A1:B2 = 1") == "line 2: data has to run down a column or along a row"
+
+  start = "loop x: row 1 to 2"
+  expect output("{start} a[row] = 1") == "line 2: expected a formula or end"
+  expect output("{start} a[1] = 1 end") == "line 2: a loop's formula has to set name[row]"
+  expect output("{start} a[row] = 1 for 2 to 3 end") == "line 2: the span is outside its loop"
+  expect output("{start} a[row] = 1 except b[1] = 2 end")
+    == "line 2: the formula above doesn't set B1"
+}
