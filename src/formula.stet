@@ -92,6 +92,10 @@ pub fn Formula.corners(self) -> List<(Reference, Reference)> {
   }
 }
 
+pub fn Formula.references(self) -> List<Reference> {
+  @corners().flat_map(((from, to)) => [from, to])
+}
+
 // The areas that the formula mentions when it's in the cell `home`.
 pub fn Formula.areas(self, home: Address) -> List<Area> {
   @corners().filter_map(((from, to)) => Area.between(try from.resolve(home), try to.resolve(home)))

@@ -46,6 +46,11 @@ pub fn Axis.other(self) -> Axis {
   if self is :down { :across } else { :down }
 }
 
+// A row's number going down, and a column's letters going across.
+pub fn Axis.position_text(self, position: Position) -> Text {
+  if self is :down { "{position}" } else { column_letters(position) }
+}
+
 pub fn Axis.address(self, line: Position, position: Position) -> Address {
   claim result.line(self) == line and result.position(self) == position
 

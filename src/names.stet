@@ -1,0 +1,151 @@
+// Names a sheet's columns, rows and lone cells after its headings.
+import unicode
+import ./formula { Reference }
+import ./grid { Address, Axis, Position, Strip }
+import ./program
+import ./region { Region }
+import ./sheet { Sheet }
+
+// A column or a row that a loop goes along. Two tables in one column make two series.
+pub data Series { name: Text, axis: Axis, line: Position }
+
+pub type Names {
+  by_strip: Map<Strip, Series> = Map(),
+  by_member: Map<Address, Series> = Map(),
+  lone_cells: Map<Address, Text> = Map(),
+  uses: Map<Text, Int> = Map(),
+}
+
+pub fn Names.new(source: Sheet, regions: [Region]) -> Names {
+  var strips = Set.of(regions.map(found => found.strip))
+  for found in regions {
+    strips.extend(found.pattern.references().filter_map(reference => swept(reference, found.strip)))
+  }
+
+  var names = Names {}
+  names.name_series(source, strips.keys())
+  names.name_lone_cells(source)
+  names
+}
+
+// The cells that a reference names as its formula is copied along a strip, or none if it stays put.
+pub fn swept(reference: Reference, strip: Strip) -> Strip? {
+  if reference.index(strip.axis) is :fixed(_) { return none }
+
+  ends = [strip.start(), strip.end()].map(cell => {
+    reference.resolve(cell) else panic("a region's pattern stays on the sheet")
+  })
+
+  Strip.spanning(strip.axis, ends)
+}
+
+// Columns come first, and each kind is in the sheet's order.
+pub fn Names.all_series(self) -> List<Series> {
+  Set.of(@by_strip.values()).keys().sorted_by(series => (series.axis is :across, series.line))
+}
+
+pub fn Names.of_strip(self, strip: Strip) -> Text {
+  @by_strip.get(strip)?.name else panic("every strip that a region fills or sweeps has a name")
+}
+
+pub fn Names.series_with(self, cell: Address) -> Series? { @by_member.get(cell) }
+
+pub fn Names.of_lone_cell(self, cell: Address) -> Text? { @lone_cells.get(cell) }
+
+// A cell by its position, as salary[7] or B7.
+pub fn Names.place(self, cell: Address) -> Text {
+  series = @by_member.get(cell) else return "{cell}"
+  "{series.name}[{series.axis.position_text(cell.position(series.axis))}]"
+}
+
+fn Names.name_series(edit self, source: Sheet, strips: [Strip]) {
+  headings = find_headings(source, strips)
+  var known = Map<(Axis, Position, Address?), Series>()
+  for strip in strips {
+    Strip { axis, line, .. } = strip
+
+    // A sweep may start or end on a heading, so look back from its middle.
+    middle = strip.at((strip.first + strip.last) / 2)
+    in_line = headings.get((axis, line)) else []
+    heading = in_line[..in_line.partition_point(cell => cell <= middle)].last()
+
+    series = known.get_or_insert_by((axis, line, heading), () => {
+      plain = "{program.line_word(axis)}_{axis.other().position_text(line).lower_ascii()}"
+      wanted = if heading is some(cell) { name_from(source, cell) } else { none }
+      Series { name: @unused(wanted else plain), axis, line }
+    })
+
+    @by_strip[strip] = series
+    for cell in strip.cells() { _ = @by_member.get_or_insert(cell, series) }
+  }
+}
+
+// The labels in each line, apart from those that a loop passes over as data.
+fn find_headings(source: Sheet, strips: [Strip]) -> Map<(Axis, Position), List<Address>> {
+  passed = Set.of(strips.flat_map(strip => strip.cells().map(cell => (strip.axis, cell))))
+  var headings = Map<(Axis, Position), List<Address>>()
+  for cell, _ in source.cells {
+    if name_from(source, cell) is none { continue }
+    for axis in Axis.all {
+      if source.is_divider(cell, axis) or not passed.has((axis, cell)) {
+        headings.get_or_insert((axis, cell.line(axis)), []).push(cell)
+      }
+    }
+  }
+
+  headings
+}
+
+// A lone cell is named for the label before it in its row, or else for one just above it.
+fn Names.name_lone_cells(edit self, source: Sheet) {
+  cells = source.cells.keys()
+  for index, cell in cells {
+    if source.kind(cell) is :label or @by_member.has(cell) { continue }
+
+    beside = if index > 0 and cells[index - 1].row == cell.row {
+      name_from(source, cells[index - 1])
+    } else {
+      none
+    }
+
+    wanted = beside else name_from_above(source, cell)
+    if wanted is some(name) { @lone_cells[cell] = @unused(name) }
+  }
+}
+
+// A label over several figures names them all, and not just the first.
+fn name_from_above(source: Sheet, cell: Address) -> Text? {
+  if cell.moved(:down, 1) is some(below) and source.kind(below) is :constant | :formula {
+    return none
+  }
+
+  name_from(source, try cell.moved(:down, -1))
+}
+
+// Adds a number to a name that's reserved or has been given out.
+fn Names.unused(edit self, wanted: Str) -> Text {
+  claim not (old @uses).has(result) and @uses.has(result)
+  claim every name, _ in old @uses { @uses.has(name) }
+
+  var name: Text = wanted, count = @uses.get(wanted) else 1
+  while @uses.has(name) or program.is_reserved(name) {
+    count += 1
+    name = "{wanted}_{count}"
+  }
+
+  @uses[name] = 1
+  @uses[wanted] = count
+  name
+}
+
+// Turns the label "Pay (yearly)" into pay_yearly.
+fn name_from(source: Sheet, cell: Address) -> Text? {
+  :literal(:text(label)) = source.at(cell) else return none
+  var spaced = ""
+  for c in unicode.lower(label).replace("%", " percent ").chars {
+    spaced.push_char(if program.is_name_char(c) { c } else { ' ' })
+  }
+
+  name = spaced.words().list().join("_")
+  if (try name.get(0)).is_digit() { "_{name}" } else { name }
+}
