@@ -1,0 +1,66 @@
+// Writes a formula with names in place of addresses.
+import ./formula { Formula, Reference }
+import ./grid { Address, Strip }
+import ./names as naming { Names }
+import ./program
+import ./value { Value }
+
+// A formula is written for one cell, or for each turn of a loop along a region's strip.
+pub type Home = cell(Address) | strip(Strip)
+
+pub data Printer { names: read Names, home: Home }
+
+pub fn literal(constant: Value) -> Text {
+  match constant {
+    :blank => "blank"
+    :text(text) => "\"{text.replace(`"`, `""`)}\""
+    :number(_) | :fault(_) => constant.shown()
+  }
+}
+
+pub fn Printer.formula(self, written: Formula) -> Text {
+  match written {
+    :literal(constant) => literal(constant)
+    :cell(reference) =>
+      @moving(reference) else @names.of_lone_cell(@locate(reference)) else @place(reference)
+    :range(from, to) => "{@place(from)}:{@place(to)}"
+    :negate(operand) => "-{@operand(operand, Int.max_value())}"
+    :binary(operator, left, right) => {
+      // Even a * (b * c) keeps its parentheses, since each product is rounded.
+      "{@operand(left, operator.precedence)} {operator.symbol} {@operand(right, operator.precedence + 1)}"
+    }
+    :call(function, arguments) =>
+      "{function.word}({arguments.map(argument => @formula(argument)).join(", ")})"
+  }
+}
+
+fn Printer.operand(self, written: Formula, lowest_precedence: Int) -> Text {
+  text = @formula(written)
+  if written is :binary(operator, _, _) and operator.precedence < lowest_precedence {
+    "({text})"
+  } else {
+    text
+  }
+}
+
+fn Printer.place(self, reference: Reference) -> Text {
+  @moving(reference) else @names.place(@locate(reference))
+}
+
+// As in salary[row - 1], or none if the reference always names the same cell.
+fn Printer.moving(self, reference: Reference) -> Text? {
+  :strip(strip) = @home else return none
+  swept = try naming.swept(reference, strip)
+  offset = swept.first - strip.first
+  shift = if offset < 0 { " - {-offset}" } else if offset > 0 { " + {offset}" } else { "" }
+  "{@names.of_strip(swept)}[{program.counter(strip.axis)}{shift}]"
+}
+
+fn Printer.locate(self, reference: Reference) -> Address {
+  cell = match @home {
+    :cell(only) => only
+    :strip(strip) => strip.start()
+  }
+
+  reference.resolve(cell) else panic("a sheet's formulas and a region's pattern stay on the sheet")
+}
