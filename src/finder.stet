@@ -108,7 +108,7 @@ fn Finder.edits_beyond(self, core: Strip, pattern: Formula, step: Int) -> Int {
   var edits = 0, edge = if step < 0 { core.start() } else { core.end() }
   while edge.moved(core.axis, step) is some(cell) {
     is_edit = not @taken.has(cell)
-      and @source.kind(cell) is :constant | :formula
+      and @may_be_edit(cell, edge, core.axis)
       and @source.at(cell) != pattern
       and not @is_total(cell, core)
       and not @starts_rule(cell, core.axis, step)
@@ -121,6 +121,19 @@ fn Finder.edits_beyond(self, core: Strip, pattern: Formula, step: Int) -> Int {
   }
 
   edits
+}
+
+// Text past the edge is usually a heading or "Total", unless the fill beside it goes that far.
+fn Finder.may_be_edit(self, cell: Address, edge: Address, axis: Axis) -> Bool {
+  match @source.kind(cell) {
+    :blank => false
+    :constant | :formula => true
+    :label => [-1, 1].any(side => {
+      beside = cell.moved(axis.other(), side) else return false
+      inward = edge.moved(axis.other(), side) else return false
+      @source.kind(beside) is :formula and @source.at(beside) == @source.at(inward)
+    })
+  }
 }
 
 fn Finder.is_total(self, cell: Address, core: Strip) -> Bool {
@@ -143,9 +156,13 @@ fn Finder.would_fit(self, pattern: Formula, cell: Address, core: Strip) -> Bool 
     .all(((from, to)) => @finds_input(from, cell, core) and @finds_input(to, cell, core))
 }
 
-// A label or a blank counts as an input only if a real copy reads one too.
+// A heading is no input. Other text, or a blank, is one only if a real copy reads the like.
 fn Finder.finds_input(self, reference: Reference, cell: Address, core: Strip) -> Bool {
+  if reference.index(core.axis) is :fixed(_) { return true }
+
   target = reference.resolve(cell) else return false
+  if @source.is_divider(target, core.axis) { return false }
+
   kind = @source.kind(target)
   if kind is :constant | :formula { return not @is_total(target, core) }
 

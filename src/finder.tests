@@ -71,3 +71,8 @@ test "starting values, inputs and totals aren't exceptions" {
   expect found("1,5\n1,=A2*$B$1\n1,=A3*$B$1") == "B2:B3"
   expect found("5\n9\n=A2+1\n=A3+1\n=A4+1") == "A2:A5!A2"
 }
+
+test "text at the end is an exception only if the table goes on beside it" {
+  expect found("1,1\n=A1+1,=B1*2\n=A2+1,=B2*2\n7+0,=B3*2") == "A2:A4!A4 B2:B4"
+  expect found("1,1\n=A1+1,=B1*2\n=A2+1,=B2*2\nTotal,=SUM(B1:B3)") == "A2:A3 B2:B3"
+}

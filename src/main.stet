@@ -4,13 +4,15 @@ import io
 import system
 import ./program
 import ./sheet { Refusal, Sheet }
+import ./translate
 
 // Recovers loops and running values from a sheet of copied formulas.
 data Options { command: Command }
 
 type Command =
-  | run(program: cli.FileOrDash)   // run a program, and print its values as CSV
-  | values(sheet: cli.FileOrDash)  // calculate a sheet cell by cell, and print its values as CSV
+  | translate(sheet: cli.FileOrDash)  // print a sheet as a program
+  | run(program: cli.FileOrDash)      // run a program, and print its values as CSV
+  | values(sheet: cli.FileOrDash)     // calculate a sheet cell by cell, and print its values as CSV
 
 Options is cli.Cli { command as "COMMAND" }
 
@@ -26,6 +28,7 @@ fn read_text(file: cli.FileOrDash) -> Text {
 
 fn output_of(command: Command) -> Text {
   match command {
+    :translate(file) => translate.translate(Sheet.parse(read_text(file)))
     :run(file) => sheet.to_csv(program.run(program.parse(read_text(file))))
     :values(file) => sheet.to_csv(Sheet.parse(read_text(file)).values)
   }

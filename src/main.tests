@@ -35,3 +35,13 @@ test "run prints a program's values" with scenarios {
       == CommandResult { exit_code: 1, stderr: "unsheet: A1 uses A1 before it's set\n" }
   })
 }
+
+test "a translated sheet runs to the same values" with scenarios {
+  with_tool(() => {
+    listing = run_command("translate savings.csv").stdout
+    expect listing.contains("except balance[5] = 150")
+    expect run_command("run -", input: listing) == CommandResult { stdout: savings_values }
+    expect run_command("translate -", input: "{savings}=NOW()")
+      == CommandResult { exit_code: 1, stderr: "unsheet: A7: NOW isn't a known cell or function\n" }
+  })
+}

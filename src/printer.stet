@@ -8,7 +8,7 @@ import ./value { Value }
 // A formula is written for one cell, or for each turn of a loop along a region's strip.
 pub type Home = cell(Address) | strip(Strip)
 
-pub data Printer { names: read Names, home: Home }
+pub data Printer { names: read Names, home: Home, may_name_cells: Bool = true }
 
 pub fn literal(constant: Value) -> Text {
   match constant {
@@ -21,8 +21,7 @@ pub fn literal(constant: Value) -> Text {
 pub fn Printer.formula(self, written: Formula) -> Text {
   match written {
     :literal(constant) => literal(constant)
-    :cell(reference) =>
-      @moving(reference) else @names.of_lone_cell(@locate(reference)) else @place(reference)
+    :cell(reference) => @own_name(reference) else @place(reference)
     :range(from, to) => "{@place(from)}:{@place(to)}"
     :negate(operand) => "-{@operand(operand, Int.max_value())}"
     :binary(operator, left, right) => {
@@ -41,6 +40,11 @@ fn Printer.operand(self, written: Formula, lowest_precedence: Int) -> Text {
   } else {
     text
   }
+}
+
+fn Printer.own_name(self, reference: Reference) -> Text? {
+  if not @may_name_cells or @moving(reference) is not none { return none }
+  @names.of_lone_cell(@locate(reference))
 }
 
 fn Printer.place(self, reference: Reference) -> Text {

@@ -1,6 +1,6 @@
 // A strip of cells that were filled with one formula, and the cells in it that hold something else.
 import ./formula { Formula }
-import ./grid { Position, Strip }
+import ./grid { Address, Position, Strip }
 import ./sheet { Sheet }
 
 // Only `Region.over` makes one, so its claims hold however the strip and the pattern were chosen.
@@ -33,4 +33,8 @@ pub fn Region.over(source: Sheet, strip: Strip, pattern: Formula) -> Region {
   }
 
   Region { strip, pattern, exceptions }
+}
+
+pub fn Region.is_exception(self, cell: Address) -> Bool {
+  cell.line(@strip.axis) == @strip.line and @exceptions.has(cell.position(@strip.axis))
 }

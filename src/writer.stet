@@ -126,9 +126,8 @@ fn Writer.whole_loop(self, whole: Loop) -> Text {
   var text = "loop {title}: {program.counter(whole.axis)} {turns}\n"
   for piece in whole.pieces {
     own_turns = span(piece.strip, whole.is_backward)
-    text.add(
-      "  {@loop_formula(@region_of(piece))}{if own_turns == turns { "" } else { " for {own_turns}" }}\n"
-    )
+    limit = if own_turns == turns { "" } else { " for {own_turns}" }
+    text.add("  {@loop_formula(piece)}{limit}\n")
     text.add(@exceptions(piece))
   }
 
@@ -140,8 +139,13 @@ fn span(strip: Strip, is_backward: Bool) -> Text {
   if is_backward { "{last} to {first}" } else { "{first} to {last}" }
 }
 
-fn Writer.loop_formula(self, found: Region) -> Text {
-  pattern = Printer { names: @names, home: :strip(found.strip) }.formula(found.pattern)
+fn Writer.loop_formula(self, piece: Piece) -> Text {
+  found = @region_of(piece)
+
+  // A piece of nothing but exceptions may come before the cells in its pattern are given names.
+  may_name_cells = piece.strip.cells().any(cell => not found.is_exception(cell))
+  pattern =
+    Printer { names: @names, home: :strip(found.strip), may_name_cells }.formula(found.pattern)
   "{@names.of_strip(found.strip)}[{program.counter(found.strip.axis)}] = {pattern}"
 }
 
@@ -149,7 +153,7 @@ fn Writer.exceptions(self, piece: Piece) -> Text {
   found = @region_of(piece)
   var text = ""
   for cell in piece.strip.cells() {
-    if not found.exceptions.has(cell.position(piece.strip.axis)) { continue }
+    if not found.is_exception(cell) { continue }
     text.add("    except {@assignment(cell)}\n")
   }
 

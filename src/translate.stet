@@ -1,0 +1,60 @@
+// Turns a sheet into a program, and checks the program's text against the sheet.
+import ./finder
+import ./formula { Formula, Reference }
+import ./grid { Address }
+import ./program { Assignment }
+import ./region { Region }
+import ./sheet { Refusal, Sheet }
+import ./writer
+
+pub fn translate(source: Sheet) -> Text {
+  claim is_faithful(result, source, finder.find_regions(source))
+
+  regions = finder.find_regions(source)
+  text = writer.write(source, regions)
+  if not is_faithful(text, source, regions) { panic("the program doesn't match its sheet") }
+  text
+}
+
+fn is_faithful(text: Str, source: Sheet, regions: [Region]) -> Bool {
+  steps = program.parse(text) catch Refusal(_) { return false }
+  values = program.run(steps) catch Refusal(_) { return false }
+
+  values == source.values
+    and steps.all(
+      step => pinned(step.written, step.cell) == pinned(source.at(step.cell), step.cell)
+    )
+    and only_copies_share_formulas(steps, source)
+    and lists_exceptions(steps, regions)
+}
+
+fn only_copies_share_formulas(steps: [Assignment], source: Sheet) -> Bool {
+  steps.group_by(step => step.origin).all((origin, group) => {
+    origin is not :loop_formula(_)
+      or group.all(step => source.at(step.cell) == source.at(group[0].cell))
+  })
+}
+
+fn lists_exceptions(steps: [Assignment], regions: [Region]) -> Bool {
+  listed = steps.filter(step => step.origin is :exception).map(step => step.cell)
+  odd = regions.flat_map(found => found.exceptions.keys().map(position => found.strip.at(position)))
+  Set.of(listed) == Set.of(odd)
+}
+
+// The formula with every reference fixed. Equal results mean equal values, whatever the inputs.
+fn pinned(written: Formula, home: Address) -> Formula {
+  match written {
+    :literal(_) => written
+    :cell(reference) => :cell(pin(reference, home))
+    :range(from, to) => :range(pin(from, home), pin(to, home))
+    :negate(operand) => :negate(pinned(operand, home))
+    :binary(operator, left, right) => :binary(operator, pinned(left, home), pinned(right, home))
+    :call(function, arguments) => :call(function, arguments.map(argument => pinned(argument, home)))
+  }
+}
+
+// A reference that's off the sheet stays relative, and so matches none of a sheet's.
+fn pin(reference: Reference, home: Address) -> Reference {
+  cell = reference.resolve(home) else return reference
+  Reference { row: :fixed(cell.row), column: :fixed(cell.column) }
+}

@@ -1,0 +1,152 @@
+import csv
+import random
+import ./grid
+
+// B2 and B4 are odd, though the pattern would give them the same values.
+const doubles = "1,=A1*2\n2,4\n3,=A3*2\n4,=$A4*2\n5,=A5*2"
+const doubles_program = """
+  column a @ A  column b @ B  data A1:A5 = 1, 2, 3, 4, 5
+  loop b: row 1 to 5  b[row] = a[row] * 2  except B2 = 4  except B4 = A4 * 2  end
+  """
+
+test "the check rejects a program that differs from its sheet in any way" {
+  source = Sheet.parse(doubles)
+  regions = finder.find_regions(source)
+  expect is_faithful(doubles_program, source, regions)
+
+  (good, bad) = each(
+    ("4, 5", "4, 5.000001"),
+    ("a[row] * 2", "a[row] + a[row]"),
+    ("except B2 = 4", ""),
+    ("except B4 = A4 * 2", ""),
+    ("except B2", "except B3 = A3 * 2 except B2"),
+    ("1 to 5", "1 to 4"),
+    ("1 to 5", "1 to 6"),
+    ("end", ""),
+  )
+  expect not is_faithful(doubles_program.replace(good, bad), source, regions)
+}
+
+test "the check doesn't take the regions' word for which cells are copies" {
+  text = "column a @ A  loop a: row 1 to 2  a[row] = B1  end"
+  expect is_faithful(text, Sheet.parse("=B$1\n=B$1"), [])
+  expect not is_faithful(text, Sheet.parse("=B$1\n=B1"), [])
+}
+
+fn expect_same_values(text: Str) {
+  source = Sheet.parse(text)
+  expect program.run(program.parse(translate(source))) == source.values
+}
+
+test "awkward sheets" {
+  expect_same_values(
+    each(
+      "",
+      "'\n\"a\r\n\"\"b\"\" // c\",#N/A,=B2",
+      "Row,Blank,True,E1,e\n1,=A2,=B2,=C2,=D2\n2,=A3,=B3,=C3,=D3",
+      "1,=A1\n1,=#REF!*2\n1,=A3\n1,\"x\ny\"\n1,=A5\n1,\n1,=A7",
+      "=SUM(B1:XFD1048576),1\n=XFD1048576,2",
+      "={"B1+".repeat(4095)}B1,1",
+      "={"ABS(".repeat(4095)}B1{")".repeat(4095)},1",
+    )
+  )
+}
+
+test "an exception may run before a named cell that its pattern uses" {
+  expect_same_values("1,=A1*$D$1,Base,=B2+1\n2,5\n3,=A3*$D$1")
+}
+
+const side = 8
+
+// Fills a random strip or block, as someone would by dragging a formula.
+fn fill(edit rng: random.Rng, edit rows: List<List<Text>>) {
+  (top, left) = (rng.below(side), rng.below(side))
+  (height, width) = match rng.below(6) {
+    0 | 1 => (1, 1)
+    2 => (1, 2 + rng.below(side))
+    3 => (2 + rng.below(2), 2 + rng.below(2))
+    else => (2 + rng.below(side), 1)
+  }
+
+  shapes = ["x+y", "x*1.5-y", "SUM(x:y)", "x+1", "x/3", "IF(x>2,y,7)", "x-y"]
+  shape = if rng.below(5) == 0 {
+    ["", "3", "-0.25", "Fund"][rng.below(4)]
+  } else {
+    "={shapes[rng.below(shapes.size)]}"
+  }
+
+  marks = List.filled_by(4, _ => Mark { offset: rng.below(5) - 2, is_fixed: rng.below(5) == 0 })
+
+  for row in top..min(top + height, side) {
+    for column in left..min(left + width, side) {
+      x = marks[0].typed(:across, left, column) + marks[1].typed(:down, top, row)
+      y = marks[2].typed(:across, left, column) + marks[3].typed(:down, top, row)
+      rows[row][column] = shape.replace("x", x).replace("y", y)
+    }
+  }
+}
+
+data Mark { offset: Int, is_fixed: Bool }
+
+fn Mark.typed(self, axis: grid.Axis, start: Int, here: Int) -> Text {
+  position = max(1, (if @is_fixed { start } else { here }) + @offset + 1)
+  "{if @is_fixed { "$" } else { "" }}{axis.position_text(position)}"
+}
+
+fn as_csv(rows: [List<Text>]) -> Text {
+  var text = ""
+  for row in rows { csv.add_exact_row(edit text, row, ',') }
+  text
+}
+
+test "any sheet of overlapping fills is translated" (seed: u64) {
+  var rng = random.new(seed), rows = List.filled(side, List.filled(side, Text()))
+  for _ in 0..30 {
+    var next = copy rows
+    fill(edit rng, edit next)
+    _ = Sheet.parse(as_csv(next)) catch e {
+      expect e.message.starts_with("circular reference")
+      continue
+    }
+
+    rows = next
+  }
+
+  expect_same_values(as_csv(rows))
+}
+
+const pension: [u8] = embed "../examples/pension.csv"
+
+type CopiedRow = Int where 8 <= it <= 46
+type CopiedColumn = Int where 1 <= it <= 6
+type Edit = typed_over | adjusted
+
+test "hand edits to the example are all listed, and nothing else is" (
+  edits: [(CopiedRow, CopiedColumn, Edit); 2],
+) {
+  var reader = csv.reader_with_blank_lines(pension.utf8() else panic("it's ASCII"), ',')
+  var rows = reader.read_all(), expected = Set<Text>()
+  expected.extend(["B19", "D25", "F33"])
+  for (row, column, change) in edits {
+    if change is :typed_over {
+      rows[row - 1][column - 1] = "7"
+    } else {
+      rows[row - 1][column - 1] += "+0"
+    }
+
+    _ = expected.add("{Address { row, column }}")
+  }
+
+  steps = program.parse(translate(Sheet.parse(as_csv(rows))))
+  expect Set.of(steps.filter(step => step.origin is :exception).map(step => "{step.cell}"))
+    == expected
+}
+
+test "a damaged sheet or program is used or refused, and never panics" (at: u16, choice: u8) {
+  damage = `0A$:(),"=-[]@ #%e.`
+  var typed = copy pension, listing = translate(Sheet.parse(doubles)).into_bytes()
+  typed[Int(at) % typed.size] = damage[Int(choice) % damage.size]
+  listing[Int(at) % listing.size] = damage[Int(choice) % damage.size]
+  _ = translate(Sheet.parse(typed.utf8_lossy())) catch Refusal(_) {}
+  _ = program.run(program.parse(listing.utf8_lossy())) catch Refusal(_) {}
+}
