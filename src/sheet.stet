@@ -5,6 +5,7 @@ import ./cell as typed_cell
 import ./evaluate { Values }
 import ./formula { Formula }
 import ./grid { Address, Axis, Position }
+import ./value { Value }
 
 // Why an input can't be used, in words for the user.
 pub data Refusal { message: Text }
@@ -36,6 +37,8 @@ pub fn Sheet.parse(text: Str) -> Sheet {
 }
 
 pub fn Sheet.at(self, cell: Address) -> Formula { @cells.get(cell) else :literal(:blank) }
+
+pub fn Sheet.value(self, cell: Address) -> Value { @values.get(cell) else :blank }
 
 pub fn Sheet.kind(self, cell: Address) -> Kind {
   match @cells.get(cell) {
@@ -103,11 +106,11 @@ fn calculation_order(cells: Map<Address, Formula>) -> List<Address> {
 // The values as CSV, in which each row ends at its last filled cell.
 pub fn to_csv(values: Values) -> Text {
   var rows = List<List<Text>>()
-  for cell, value in values {
+  for cell, found in values {
     rows.grow_to(cell.row, [])
     edit row = rows[cell.row - 1]
     row.grow_to(cell.column, "")
-    row[cell.column - 1] = value.shown()
+    row[cell.column - 1] = found.shown()
   }
 
   var text = ""

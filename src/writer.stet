@@ -4,16 +4,25 @@ import ./names as naming { Names }
 import ./printer { Printer }
 import ./program
 import ./region { Region }
+import ./remarks
 import ./schedule { Loop, Piece }
 import ./sheet { Kind, Sheet }
 
 const data_line_width = 100
 
-type Writer { source: read Sheet, regions: [Region], names: Names }
+type Writer { source: read Sheet, regions: [Region], names: Names, rule_changes: Map<Strip, Text> }
 
 pub fn write(source: Sheet, regions: [Region]) -> Text {
-  writer = Writer { source, regions, names: Names.new(source, regions) }
+  writer = Writer {
+    source,
+    regions,
+    names: Names.new(source, regions),
+    rule_changes: remarks.on_rule_changes(regions),
+  }
+
   var paragraphs: List<Text> = [
+    "// {remarks.summary(source, regions)}\n",
+    remarks.warnings(source).map(warning => "// {warning}\n").join(""),
     writer.declarations(),
     writer.constants(:label),
     writer.constants(:constant),
@@ -124,10 +133,15 @@ fn Writer.whole_loop(self, whole: Loop) -> Text {
   title =
     Set.of(whole.pieces.map(piece => @names.of_strip(@region_of(piece).strip))).keys().join("_and_")
   var text = "loop {title}: {program.counter(whole.axis)} {turns}\n"
+  carried = Set.of(whole.pieces.flat_map(piece => remarks.carried_lines(@region_of(piece))))
   for piece in whole.pieces {
+    found = @region_of(piece)
+    if @rule_changes.get(found.strip) is some(change) { text.add("  // {change}\n") }
+
     own_turns = span(piece.strip, whole.is_backward)
     limit = if own_turns == turns { "" } else { " for {own_turns}" }
-    text.add("  {@loop_formula(piece)}{limit}\n")
+    comment = if remarks.on_running(found, carried) is some(remark) { "  // {remark}" } else { "" }
+    text.add("  {@loop_formula(piece)}{limit}{comment}\n")
     text.add(@exceptions(piece))
   }
 
@@ -154,7 +168,7 @@ fn Writer.exceptions(self, piece: Piece) -> Text {
   var text = ""
   for cell in piece.strip.cells() {
     if not found.is_exception(cell) { continue }
-    text.add("    except {@assignment(cell)}\n")
+    text.add("    except {@assignment(cell)}  // {remarks.on_exception(@source, found, cell)}\n")
   }
 
   text

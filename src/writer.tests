@@ -7,6 +7,8 @@ fn written(text: Str) -> Text {
 
 test "a column with an exception" {
   expect written("Rate,10%\n\nPot\n100\n=A4*(1+$B$1)\n150\n=A6*(1+$B$1)\n\nMost,=MAX(A4:A7)") == """
+    // 3 formulas, 1 copied region, 1 exception
+
     column pot @ A
 
     A1 = "Rate"
@@ -17,8 +19,8 @@ test "a column with an exception" {
     pot[4] = 100
 
     loop pot: row 5 to 7
-      pot[row] = pot[row - 1] * (1 + rate)
-        except pot[6] = 150
+      pot[row] = pot[row - 1] * (1 + rate)  // running value
+        except pot[6] = 150  // A6: typed in; the loop would give 121
     end
 
     most @ B9 = max(pot[4]:pot[7])
@@ -27,6 +29,8 @@ test "a column with an exception" {
 
 test "a row that runs backward over data" {
   expect written("Due,1,2,3\nReserve,=B1+C2,=C1+D2,=D1+E2") == """
+    // 3 formulas, 1 copied region, 0 exceptions
+
     row due @ 1
     row reserve @ 2
 
@@ -35,7 +39,7 @@ test "a row that runs backward over data" {
     data due[B]:due[D] = 1, 2, 3
 
     loop reserve: col D to B
-      reserve[col] = due[col] + reserve[col + 1]
+      reserve[col] = due[col] + reserve[col + 1]  // running value
     end
     """
 }
@@ -43,10 +47,35 @@ test "a row that runs backward over data" {
 test "only the parentheses that matter are kept" {
   typed =
     each("B1 * (C1 * D1)", "B1 - C1 - D1", "(B1 + 1) * -2", "-(B1 ^ 2)", "-B1 ^ 2", "(B1 < 1) + 1")
-  expect written("=(({typed}))") == "A1 = {typed}"
+  expect written("=(({typed}))") == "// 1 formula, 0 copied regions, 0 exceptions\n\nA1 = {typed}"
 }
 
 test "long data is wrapped" {
-  lines = written("123456\n".repeat(40)).lines().map(line => line.size)
+  lines = written("123456\n".repeat(40)).lines()[2..].map(line => line.size)
   expect lines.size == 4 and lines.all(size => size <= 100)
+}
+
+// The comments after the summary.
+fn comments(text: Str) -> Text {
+  written(text).lines()[1..].filter_map(line => line.cut_text("// ").1).join("\n")
+}
+
+test "each exception is compared with its loop" {
+  (typed, remark) = each(
+    ("4", "typed in; the loop would give the same"),
+    ("", "left blank; the loop would give 4"),
+    ("=A2*3", "another formula, giving 6; the loop would give 4"),
+  )
+  expect comments("1,=A1*2\n2,{typed}\n3,=A3*2") == "B2: {remark}"
+}
+
+expect comments("1,=SUM(A$1:A1)\n2,=SUM(A$1:A2)")
+  == "running value, over a range with one end fixed"
+
+expect comments("1,=A1\n1,=A2\n1,=-A3\n1,=-A4") == "the formula changes at B3: B1:B2 has another"
+
+test "warnings name where a fault begins, and amounts that are text" {
+  expect comments("=1/0,=A1+1") == "Warning: A1 gives #DIV/0!"
+  expect comments(`"£42,000",Year 1`)
+    == `Warning: A1 holds "£42,000", which is text and not a number`
 }

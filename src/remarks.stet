@@ -1,0 +1,89 @@
+// What a program's comments point out to its reader. Each remark is one line.
+import printf
+import ./evaluate
+import ./grid { Address, Position, Strip }
+import ./names
+import ./printer
+import ./region { Region }
+import ./sheet { Sheet }
+import ./value { Value }
+
+pub fn summary(source: Sheet, regions: [Region]) -> Text {
+  formulas = source.cells.count((_, written) => written is not :literal(_))
+  exceptions = regions.sum(found => found.exceptions.size)
+  [
+    formulas.with_noun("formula", "formulas"),
+    regions.size.with_noun("copied region", "copied regions"),
+    exceptions.with_noun("exception", "exceptions"),
+  ].join(", ")
+}
+
+// The cells where a fault begins, and amounts that a sum would pass over because they're text.
+pub fn warnings(source: Sheet) -> List<Text> {
+  var found = List<Text>()
+  for cell, written in source.cells {
+    shown = source.value(cell)
+    if shown is :fault(fault) and source.sources(cell).all(other => source.value(other) != shown) {
+      found.push("Warning: {cell} gives {fault.code}")
+    } else if written is :literal(:text(text)) and looks_like_amount(text) {
+      found.push("Warning: {cell} holds {quoted(shown)}, which is text and not a number")
+    }
+  }
+
+  found
+}
+
+fn looks_like_amount(text: Str) -> Bool {
+  text.bytes.any(byte => byte.is_digit())
+    and text.chars.all(
+      c => c is '0'..='9' | ' ' | '\u{a0}' | ',' | '.' | '-' | '(' | ')' | '%' | '$' | '£' | '€'
+        | '¥'
+    )
+}
+
+pub fn on_exception(source: Sheet, found: Region, cell: Address) -> Text {
+  actual = source.value(cell)
+  what = match source.kind(cell) {
+    :blank => "left blank"
+    :label | :constant => "typed in"
+    :formula => "another formula, giving {quoted(actual)}"
+  }
+
+  usual = evaluate.value_of(found.pattern, cell, source.values)
+  "{cell}: {what}; the loop would give {if usual == actual { "the same" } else { quoted(usual) }}"
+}
+
+// The lines in which the region's formula reads what another turn of its loop has set.
+pub fn carried_lines(found: Region) -> List<Position> {
+  sweeps = found.pattern.references().filter_map(reference => names.swept(reference, found.strip))
+  sweeps.filter(sweep => sweep.first != found.strip.first).map(sweep => sweep.line)
+}
+
+// `carried` has the carried lines of all the regions in the loop.
+pub fn on_running(found: Region, carried: Set<Position>) -> Text? {
+  if carried.has(found.strip.line) { return "running value" }
+
+  is_growing = found.pattern.corners().any(((from, to)) => {
+    (names.swept(from, found.strip) is none) != (names.swept(to, found.strip) is none)
+  })
+
+  if is_growing { "running value, over a range with one end fixed" } else { none }
+}
+
+// An edit that was then copied onward makes a new region, right after the old one.
+pub fn on_rule_changes(regions: [Region]) -> Map<Strip, Text> {
+  by_end = Map.of(regions, found => ((found.strip.axis, found.strip.end()), found.strip))
+  var changes = Map<Strip, Text>()
+  for found in regions {
+    strip = found.strip
+    previous = strip.start().moved(strip.axis, -1) else continue
+    before = by_end.get((strip.axis, previous)) else continue
+    changes[strip] =
+      "the formula changes at {strip.start()}: {before.start()}:{before.end()} has another"
+  }
+
+  changes
+}
+
+// A line break in a cell's text would end the comment.
+fn quoted(shown: Value) -> Text { printf.replace_control_chars(printer.literal(shown)) }
