@@ -93,6 +93,13 @@ pub fn Strip.end(self) -> Address { @at(@last) }
 
 pub fn Strip.cells(self) -> List<Address> { List.filled_by(@length(), step => @at(@first + step)) }
 
+// Whether two strips along the same axis share a cell.
+pub fn Strip.overlaps(self, other: Strip) -> Bool {
+  require @axis == other.axis
+
+  @line == other.line and @first <= other.last and other.first <= @last
+}
+
 pub data Area { top: Position, left: Position, bottom: Position, right: Position }
 
 // The rectangle that has these opposite corners, in either order.

@@ -1,7 +1,7 @@
 // What a program's comments point out to its reader. Each remark is one line.
 import printf
 import ./evaluate
-import ./grid { Address, Position, Strip }
+import ./grid { Address, Strip }
 import ./names
 import ./printer
 import ./region { Region }
@@ -53,15 +53,15 @@ pub fn on_exception(source: Sheet, found: Region, cell: Address) -> Text {
   "{cell}: {what}; the loop would give {if usual == actual { "the same" } else { quoted(usual) }}"
 }
 
-// The lines in which the region's formula reads what another turn of its loop has set.
-pub fn carried_lines(found: Region) -> List<Position> {
+// The strips that the region's formula reads at an earlier or a later turn of its loop.
+pub fn carried_strips(found: Region) -> List<Strip> {
   sweeps = found.pattern.references().filter_map(reference => names.swept(reference, found.strip))
-  sweeps.filter(sweep => sweep.first != found.strip.first).map(sweep => sweep.line)
+  sweeps.filter(sweep => sweep.first != found.strip.first)
 }
 
-// `carried` has the carried lines of all the regions in the loop.
-pub fn on_running(found: Region, carried: Set<Position>) -> Text? {
-  if carried.has(found.strip.line) { return "running value" }
+// `carried` has the carried strips of all the regions in the loop.
+pub fn on_running(found: Region, carried: [Strip]) -> Text? {
+  if carried.any(sweep => sweep.overlaps(found.strip)) { return "running value" }
 
   is_growing = found.pattern.corners().any(((from, to)) => {
     (names.swept(from, found.strip) is none) != (names.swept(to, found.strip) is none)

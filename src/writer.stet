@@ -133,7 +133,7 @@ fn Writer.whole_loop(self, whole: Loop) -> Text {
   title =
     Set.of(whole.pieces.map(piece => @names.of_strip(@region_of(piece).strip))).keys().join("_and_")
   var text = "loop {title}: {program.counter(whole.axis)} {turns}\n"
-  carried = Set.of(whole.pieces.flat_map(piece => remarks.carried_lines(@region_of(piece))))
+  carried = whole.pieces.flat_map(piece => remarks.carried_strips(@region_of(piece)))
   for piece in whole.pieces {
     found = @region_of(piece)
     if @rule_changes.get(found.strip) is some(change) { text.add("  // {change}\n") }

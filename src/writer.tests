@@ -79,3 +79,7 @@ test "warnings name where a fault begins, and amounts that are text" {
   expect comments(`"£42,000",Year 1`)
     == `Warning: A1 holds "£42,000", which is text and not a number`
 }
+
+test "reading another table in the same column isn't a running value" {
+  expect comments("1\n2\n\n=A1*2\n=A2*2") == ""
+}
