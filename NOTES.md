@@ -2,7 +2,11 @@
 
 ## Open questions
 - **How many decimal places does the plan's sheet keep?** SPEC.md says only "fixed-point". We keep
-  six, and round each product, quotient and power once, with halves going away from zero.
+  six, and round each product, quotient and power once, with halves going away from zero. So
+  `1/3*3` is 0.999999, and a sheet that never rounds can differ slightly from a spreadsheet that
+  uses floating point.
+- **Are fractional powers needed,** as in `(1+rate)^0.5`? They have no exact value, so today they
+  give `#NUM!`, with a warning.
 - **Which language should the program be in?** SPEC.md doesn't say. It's in a small language of our
   own, which the command can also run.
 
@@ -14,3 +18,28 @@
 4. The program never uses a cell before it has worked that cell out.
 5. No amount is silently cut short or wrapped around.
 6. A sheet that can't be translated is refused, with the cell to look at. I never get half a program.
+
+## Other rules
+- A sheet is refused for a formula that can't be read, a number that doesn't fit exactly, a cell
+  beyond XFD1048576, a formula of more than 4,096 parts, or a circular reference, even in a branch
+  of `IF` that isn't taken.
+- A result that's too large is `#NUM!`, and so is a power whose exponent is beyond ±36,600.
+- A blank is 0 in arithmetic, and text is `#VALUE!`. Functions that take ranges leave out both.
+  Comparisons give 1 or 0, ignore case, and put numbers before text.
+- An amount such as `£42,000` is text. The program begins with a warning for each such cell, and for
+  each cell where an error begins.
+- Case, spaces and needless parentheses don't make formulas differ. `=5` is the same as a typed 5.
+- A region is two or more copies in one column or one row. A block of copies makes a region for each
+  column, or for each row if it's wider than it's tall.
+- Whatever lies between copies is an exception. But a region is split at a row (or, going across, a
+  column) with only labels and blanks, where its copies are too scattered, and where another formula
+  has at least three copies and more than the region has on that side.
+- A cell just past a region's end is an exception if the formula would make sense there. Starting
+  values, totals, blanks, three copies of another formula, and a run as long as the region aren't.
+  They're written as statements of their own.
+- Where one region directly follows another, a comment says that the formula changes there.
+- Regions that feed each other share a loop. If no single loop can run a region, it's written as
+  several, each with its own exceptions.
+- A name comes from the nearest label above a column, or to the left of a row or a lone cell. With
+  none, it's `column_b`, `row_7` or the cell's address. A name that's taken gets `_2`, `_3` and so on.
+- Printed values have no trailing zeros, and each row ends at its last filled cell.
