@@ -35,3 +35,22 @@ test "an answer that doesn't fit is none" {
   expect round(1, -1000, :up) is none
   expect round(largest, -1000, :half_up) == 0
 }
+
+// A numeral is written from a number's digits, with the point anywhere among them.
+type Shift = Int where 0 <= it <= 25
+
+test "every spelling of a number reads as that number, and an extra digit is refused" (
+  units: Int,
+  shift: Shift,
+) {
+  if units < 0 { return }
+
+  padded = units.zero_pad(26)
+  numeral = "{padded[..26 - shift]}.{padded[26 - shift..]}"
+  expect parse("{numeral}{each("", "000")}E{shift - 6}") == Number.units(units)
+  expect parse("{numeral}1E{shift - 6}") is none
+  if units <= Int.max_value() / 100 {
+    expect parse("{numeral}E{shift - 4}%") == Number.units(units)
+    expect parse("{numeral}1E{shift - 4}%") is none
+  }
+}
