@@ -53,7 +53,30 @@ fn Context.numbers(self, arguments: [Formula]) -> List<Number> {
   numbers
 }
 
+spec fn rounding_of(function: Function) -> Round? {
+  match function {
+    :round => :half_up
+    :round_down => :down
+    :round_up => :up
+    else => none
+  }
+}
+
 fn Context.call(self, function: Function, arguments: [Formula]) -> Value {
+  // These give the exact answer for their arguments, and an error only if there's none.
+  claim if function is :sum | :average and @numbers(arguments) returns amounts {
+    answer = if succeeds { amount_in(result) } else { none }
+    count = if function is :sum { 1 } else { amounts.size }
+    number.is_nearest(answer, amounts.sum(amount => amount.units), count)
+  }
+
+  claim if rounding_of(function) is some(rounding) and arguments.size == 2 {
+    if @number(arguments[0]) returns amount and @number(arguments[1]) returns digits {
+      answer = if succeeds { amount_in(result) } else { none }
+      number.is_rounded(answer, amount, digits.units / 1_000_000, rounding)
+    }
+  }
+
   match function {
     :sum => fitted(number.total_over(@numbers(arguments), 1))
     :average => average(@numbers(arguments))
@@ -86,7 +109,41 @@ fn Context.round(self, arguments: [Formula], rounding: Round) -> Value {
   fitted(number.round(@number(arguments[0]), @number(arguments[1]).to_int(:down), rounding))
 }
 
+spec fn amount_in(found: Value) -> Number? {
+  if found is :number(amount) { amount } else { none }
+}
+
+// `a` and `b` count millionths.
+spec fn is_answer(answer: Number?, operator: Operator, a: Int, b: Int) -> Bool {
+  match operator {
+    :add => number.is_nearest(answer, a + b, 1)
+    :subtract => number.is_nearest(answer, a - b, 1)
+    :multiply => number.is_nearest(answer, a * b, 1_000_000)
+    :divide => number.is_nearest(answer, a * 1_000_000, b)
+    :power => if b % 1_000_000 == 0 {
+      number.is_power(answer, a, b / 1_000_000)
+    } else {
+      answer is none
+    }
+    :equal => is_truth(answer, a == b)
+    :not_equal => is_truth(answer, a != b)
+    :less => is_truth(answer, a < b)
+    :greater => is_truth(answer, a > b)
+    :at_most => is_truth(answer, a <= b)
+    :at_least => is_truth(answer, a >= b)
+  }
+}
+
+spec fn is_truth(answer: Number?, holds: Bool) -> Bool {
+  answer is some(found) and found.units == if holds { 1_000_000 } else { 0 }
+}
+
 fn apply(operator: Operator, left: Value, right: Value) -> Value {
+  // On two numbers, each operator gives the proved answer, and an error only if there's none.
+  claim if left is :number(a) and right is :number(b) {
+    is_answer(if succeeds { amount_in(result) } else { none }, operator, a.units, b.units)
+  }
+
   match operator {
     :add => fitted(number.add(as_number(left), as_number(right)))
     :subtract => fitted(number.subtract(as_number(left), as_number(right)))

@@ -105,6 +105,11 @@ pub data Area { top: Position, left: Position, bottom: Position, right: Position
 // The rectangle that has these opposite corners, in either order.
 pub fn Area.between(a: Address, b: Address) -> Area {
   claim result.has(a) and result.has(b)
+  claim every cell: Address {
+    result.has(cell)
+      == ((a.row <= cell.row <= b.row or b.row <= cell.row <= a.row)
+        and (a.column <= cell.column <= b.column or b.column <= cell.column <= a.column))
+  }
 
   Area {
     top: min(a.row, b.row),
@@ -120,14 +125,28 @@ pub fn Area.has(self, cell: Address) -> Bool {
 
 // The keys of `cells` that are in the area, in reading order.
 pub fn Area.filled<T>(self, cells: Map<Address, T>) -> List<Address> {
+  // A range takes in each of its filled cells, and no other.
+  claim every cell: Address { result.has(cell) == (@has(cell) and cells.has(cell)) }
+
   // A range such as A1:XFD1048576 is far too large to walk.
   if (@bottom - @top + 1) * (@right - @left + 1) > cells.size {
     return cells.keys().filter(cell => @has(cell)).sorted()
   }
 
   var found = List<Address>()
-  for row in @top..=@bottom {
-    for column in @left..=@right {
+  for row in @top..@bottom + 1 {
+    invariant every cell: Address {
+      found.has(cell) == (@has(cell) and cells.has(cell) and cell.row < row)
+    }
+
+    for column in @left..@right + 1 {
+      invariant every cell: Address {
+        found.has(cell)
+          == (@has(cell)
+            and cells.has(cell)
+            and (cell.row < row or (cell.row == row and cell.column < column)))
+      }
+
       if cells.has(Address { row, column }) { found.push(Address { row, column }) }
     }
   }

@@ -114,19 +114,20 @@ fn nearest(above: i128, below: Int) -> Number? {
 
 fn from_units(units: i128) -> Number? { Number.units(try Int.of(units)) }
 
+// `base` counts millionths.
+pub spec fn is_power(answer: Number?, base: Int, exponent: Int) -> Bool {
+  if 0 <= exponent <= 36_600 {
+    is_nearest(answer, big.power(base, exponent) * 1_000_000, big.power(1_000_000, exponent))
+  } else if -36_600 <= exponent < 0 {
+    is_nearest(answer, big.power(1_000_000, -exponent) * 1_000_000, big.power(base, -exponent))
+  } else {
+    answer is none
+  }
+}
+
 // The exact power, rounded once.
 pub fn power(base: Number, exponent: Int) -> Number? {
-  claim if 0 <= exponent <= 36_600 {
-    is_nearest(result, big.power(base.units, exponent) * 1_000_000, big.power(1_000_000, exponent))
-  } else if -36_600 <= exponent < 0 {
-    is_nearest(
-      result,
-      big.power(1_000_000, -exponent) * 1_000_000,
-      big.power(base.units, -exponent),
-    )
-  } else {
-    result is none
-  }
+  claim is_power(result, base.units, exponent)
 
   if not (-max_exponent <= exponent <= max_exponent) { return none }
 
