@@ -1,0 +1,245 @@
+// Compares the program with the model, on sheets of drawn formulas.
+import csv
+import random { Rng }
+import ./grid { Address }
+import ./model { Cells, Mark, Shown, Spot, Term, one }
+import ./program
+import ./sheet { Sheet }
+import ./translate
+
+// The drawn cells are X7:AC12, so that references cross from Z to AA, and from 9 to 10.
+const corner = Spot { row: 7, column: 24 }
+const side = 6
+
+fn pick(edit rng: Rng, words: Str) -> Text {
+  rng.choice(words.words().list()) else panic("it has words")
+}
+
+fn draw_amount(edit rng: Rng) -> Int {
+  size = match rng.below(24) {
+    0 => Int.max_value() - rng.below(3)
+    1..=3 => rng.below(4)
+    4..=9 => rng.below(6) * one
+    10..=15 => rng.below(4000) * 5000  // Half of these are ties at two places.
+    else => rng.below(Int(10).pow(rng.between(1, 12)))
+  }
+
+  if rng.below(4) == 0 { -size } else { size }
+}
+
+fn draw_constant(edit rng: Rng) -> Term {
+  :constant(match rng.below(60) {
+    0 => Shown.error(pick(edit rng, "#DIV/0! #VALUE! #NUM! #REF! #N/A"))
+    1..=4 => :words(pick(edit rng, `Pay pAY active Retired a"//b`))
+    else => :amount(draw_amount(edit rng))
+  })
+}
+
+fn draw_mark(edit rng: Rng, spot: Spot) -> Mark {
+  Mark { spot, is_row_fixed: rng.below(3) == 0, is_column_fixed: rng.below(3) == 0 }
+}
+
+fn draw_near(edit rng: Rng, home: Spot) -> Mark {
+  spot = Spot { row: home.row + rng.between(-2, 2), column: home.column + rng.between(-2, 2) }
+  draw_mark(edit rng, spot)
+}
+
+fn draw_term(edit rng: Rng, home: Spot, depth: Int) -> Term {
+  if depth == 0 or rng.below(8) == 0 {
+    return if rng.below(3) == 0 {
+      draw_constant(edit rng)
+    } else {
+      :mark(draw_near(edit rng, home))
+    }
+  }
+
+  first = draw_term(edit rng, home, depth - 1)
+  match rng.below(16) {
+    0 => if first is :constant(_) { first } else { :minus(first) }
+    1 | 2 =>
+      :operation("^", first, :constant(:amount(rng.between(-6, 8) / 2 * one + rng.below(20) / 19)))
+    3 | 4 =>
+      :operation(pick(edit rng, "= <> < <= > >="), first, draw_term(edit rng, home, depth - 1))
+    5..=9 => :operation(pick(edit rng, "+ - * /"), first, draw_term(edit rng, home, depth - 1))
+    10 | 11 => {
+      digits = if rng.below(8) == 0 { draw_amount(edit rng) } else { rng.between(-3, 7) * one }
+      :function(pick(edit rng, "ROUND ROUNDUP ROUNDDOWN"), [first, :constant(:amount(digits))])
+    }
+    else => draw_call(edit rng, home, depth - 1, first)
+  }
+}
+
+fn draw_call(edit rng: Rng, home: Spot, depth: Int, first: Term) -> Term {
+  name = pick(edit rng, "IF IF NOT ABS SUM SUM AVERAGE MIN MAX AND OR")
+  var terms: List<Term> = [first]
+  if name is not "NOT" | "ABS" {
+    for _ in 0..rng.between(if name == "IF" { 1 } else { 0 }, 2) {
+      terms.push(draw_term(edit rng, home, depth))
+    }
+  }
+
+  if model.takes_list(name) and rng.below(3) != 0 {
+    from = draw_near(edit rng, home)
+    terms[rng.below(terms.size)] = :range(from, draw_near(edit rng, from.spot))
+  }
+
+  :function(name, terms)
+}
+
+// Fills a strip by pasting. Now and then a copy's dollar signs are changed, but not its cells.
+fn fill(edit rng: Rng, edit cells: Cells) {
+  home = Spot { row: corner.row + rng.below(side), column: corner.column + rng.below(side) }
+  term = draw_term(edit rng, home, rng.between(1, 3))
+  is_down = rng.below(2) == 0
+  for step in 0..rng.between(1, side) {
+    spot = if is_down {
+      Spot { ..home, row: home.row + step }
+    } else {
+      Spot { ..home, column: home.column + step }
+    }
+
+    pasted = term.pasted(home, spot)
+    cells[spot] = if rng.below(6) == 0 {
+      pasted.with_marks(mark => draw_mark(edit rng, mark.spot))
+    } else {
+      pasted
+    }
+  }
+}
+
+// A higher level binds tighter, and a sign binds tightest of all.
+fn level(term: Term) -> Int {
+  match term {
+    :operation("^", _, _) => 4
+    :operation("*" | "/", _, _) => 3
+    :operation("+" | "-", _, _) => 2
+    :operation(_, _, _) => 1
+    else => 5
+  }
+}
+
+fn in_any_case(edit rng: Rng, word: Str) -> Text {
+  if rng.below(4) == 0 { word.lower_ascii() } else { word }
+}
+
+fn typed_mark(edit rng: Rng, mark: Mark) -> Text {
+  column = mark.spot.column - 1
+  letters = "{if column >= 26 { "A" } else { "" }}{Char(u8(column % 26) + 'A')}"
+  signs = [mark.is_column_fixed, mark.is_row_fixed].map(
+    is_fixed => "$".repeat(if is_fixed { 1 } else { 0 })
+  )
+  "{signs[0]}{in_any_case(edit rng, letters)}{signs[1]}{mark.spot.row}"
+}
+
+fn typed_amount(edit rng: Rng, units: Int) -> Text {
+  match rng.below(6) {
+    0 => "{units}{in_any_case(edit rng, "E")}-6"
+    1 if units.abs() <= Int.max_value() / 100 => "{Shown.amount(units * 100).printed()}%"
+    2 if units == 0 or units == one =>
+      in_any_case(edit rng, if units == 0 { "FALSE" } else { "TRUE" })
+    else => Shown.amount(units).printed()
+  }
+}
+
+// Parentheses are written where the term binds looser than `lowest`, and seldom elsewhere.
+fn typed(edit rng: Rng, term: Term, lowest: Int = 1) -> Text {
+  gap = " ".repeat(rng.below(4) / 3)
+  text = match term {
+    :constant(:amount(units)) => typed_amount(edit rng, units)
+    :constant(:words(words)) => "\"{words.replace(`"`, `""`)}\""
+    :constant(shown) => shown.printed()
+    :mark(mark) => typed_mark(edit rng, mark)
+    :range(from, to) => return "{typed_mark(edit rng, from)}:{typed_mark(edit rng, to)}"
+    :minus(inner) => "-{typed(edit rng, inner, 5)}"
+    :operation(symbol, left, right) => "{typed(edit rng, left, level(term))}{gap}{symbol}{gap}{typed(edit rng, right, level(term) + 1)}"
+    :function(name, terms) =>
+      "{in_any_case(edit rng, name)}({terms.map(each => typed(edit rng, each)).join(",{gap}")})"
+  }
+
+  if level(term) < lowest or rng.below(20) == 0 {
+    "{pick(edit rng, "( ( +(")}{text})"
+  } else {
+    text
+  }
+}
+
+fn as_csv(texts: [(Spot, Text)]) -> Text {
+  var rows = List<List<Text>>(), text = ""
+  for (spot, field) in texts {
+    rows.grow_to(spot.row, [])
+    rows[spot.row - 1].grow_to(spot.column, "")
+    rows[spot.row - 1][spot.column - 1] = field
+  }
+
+  for row in rows { csv.add_exact_row(edit text, row, ',', line_ending: :lf) }
+  text
+}
+
+fn typed_sheet(edit rng: Rng, cells: Cells) -> Text {
+  as_csv(
+    cells.map(
+      (spot, term) => (
+        spot,
+        match term {
+          :constant(:amount(units)) => typed_amount(edit rng, units)
+          :constant(shown) => shown.printed()
+          else => "={typed(edit rng, term)}"
+        },
+      )
+    )
+  )
+}
+
+// A fill that makes a cell depend on itself is undone, and the program has to refuse it.
+fn draw_sheet(edit rng: Rng) -> Cells {
+  var cells = Cells()
+  for row in corner.row..corner.row + side {
+    for column in corner.column..corner.column + side {
+      if rng.below(8) != 0 { cells[Spot { row, column }] = draw_constant(edit rng) }
+    }
+  }
+
+  for _ in 0..12 {
+    var next = copy cells
+    fill(edit rng, edit next)
+    if model.calculate(next) is not none {
+      cells = next
+    } else {
+      complaint = {
+        _ = Sheet.parse(typed_sheet(edit rng, next))
+        Text()
+      } catch e {
+        e.message
+      }
+
+      expect complaint.starts_with("circular reference")
+    }
+  }
+
+  cells
+}
+
+test "the sheet and its program both give the model's values" (seed: u64) {
+  var rng = random.new(seed)
+  cells = draw_sheet(edit rng)
+  answers = model.calculate(cells) else panic("a drawn sheet has no cycle")
+  expected = as_csv(answers.map((spot, shown) => (spot, shown.printed())))
+
+  source = Sheet.parse(typed_sheet(edit rng, cells))
+  expect sheet.to_csv(source.values) == expected
+  expect sheet.to_csv(program.run(program.parse(translate.translate(source)))) == expected
+}
+
+fn address(spot: Spot) -> Address { Address { row: spot.row, column: spot.column } }
+
+test "two formulas count as copies exactly when pasting one gives the other" (seed: u64) {
+  var rng = random.new(seed)
+  cells = draw_sheet(edit rng)
+  source = Sheet.parse(typed_sheet(edit rng, cells))
+  for from, term in cells {
+    for to, other in cells {
+      expect (source.at(address(from)) == source.at(address(to)))
+        == (term.pasted(from, to) == other)
+    }
+  }
+}

@@ -1,0 +1,239 @@
+// A slow spreadsheet, written from README.md and NOTES.md. It imports none of the program, so that
+// a slip there can't also be here. Its formulas are trees, which it writes out but never reads.
+import big { Integer }
+
+// Rows and columns count from 1.
+pub data Spot { row: Int, column: Int }
+
+pub data Mark { spot: Spot, is_row_fixed: Bool, is_column_fixed: Bool }
+
+// An amount counts millionths.
+pub type Shown = nothing | amount(Int) | words(Text) | error(Text)
+
+pub type Term =
+  | constant(Shown)
+  | mark(Mark)
+  | range(Mark, Mark)
+  | minus(Term)
+  | operation(Text, Term, Term)
+  | function(Text, List<Term>)
+
+pub type Cells = Map<Spot, Term>
+pub type Answers = Map<Spot, Shown>
+
+pub const one = 1_000_000
+
+pub fn Term.with_marks(self, change: fn(Mark) -> Mark) -> Term {
+  match self {
+    :constant(_) => self
+    :mark(mark) => :mark(change(mark))
+    :range(from, to) => :range(change(from), change(to))
+    :minus(inner) => :minus(inner.with_marks(change))
+    :operation(symbol, left, right) =>
+      :operation(symbol, left.with_marks(change), right.with_marks(change))
+    :function(name, terms) => :function(name, terms.map(term => term.with_marks(change)))
+  }
+}
+
+// What pasting does to a formula.
+pub fn Term.pasted(self, from: Spot, to: Spot) -> Term {
+  @with_marks(mark => {
+    down = if mark.is_row_fixed { 0 } else { to.row - from.row }
+    right = if mark.is_column_fixed { 0 } else { to.column - from.column }
+    Mark { ..mark, spot: Spot { row: mark.spot.row + down, column: mark.spot.column + right } }
+  })
+}
+
+fn Term.mentions(self) -> List<Spot> {
+  match self {
+    :constant(_) => []
+    :mark(mark) => [mark.spot]
+    :range(from, to) => {
+      var spots = List<Spot>()
+      for row in min(from.spot.row, to.spot.row)..=max(from.spot.row, to.spot.row) {
+        for column in min(from.spot.column, to.spot.column)..=max(
+          from.spot.column, to.spot.column,
+        ) {
+          spots.push(Spot { row, column })
+        }
+      }
+
+      spots
+    }
+    :minus(inner) => inner.mentions()
+    :operation(_, left, right) => left.mentions() + right.mentions()
+    :function(_, terms) => terms.flat_map(term => term.mentions())
+  }
+}
+
+// Returns none if a cell depends on itself.
+pub fn calculate(cells: Cells) -> Answers? {
+  var answers = Answers()
+  while answers.size < cells.size {
+    before = answers.size
+    for spot, term in cells {
+      if not answers.has(spot)
+          and term.mentions().all(each => answers.has(each) or not cells.has(each)) {
+        answers[spot] = cell_answer(term, answers)
+      }
+    }
+
+    if answers.size == before { return none }
+  }
+
+  answers
+}
+
+type Failed { code: Text }
+
+pub fn cell_answer(term: Term, answers: Answers) -> Shown {
+  found = answer(term, answers) catch failed { Shown.error(failed.code) }
+  if found is :nothing { :amount(0) } else { found }
+}
+
+fn answer(term: Term, answers: Answers) -> Shown fails Failed {
+  found: Shown = match term {
+    :constant(shown) => shown
+    :mark(mark) => answers.get(mark.spot) else :nothing
+    :range(_, _) => panic("a range is only drawn in a list")
+    :minus(inner) => :amount(fitted(figure(answer(inner, answers)).neg()))
+    :operation(symbol, left, right) =>
+      :amount(operate(symbol, answer(left, answers), answer(right, answers)))
+    :function("IF", terms) => {
+      chosen = if figure(answer(terms[0], answers)).is_zero() { 2 } else { 1 }
+      if chosen < terms.size { answer(terms[chosen], answers) } else { :amount(0) }
+    }
+    :function(name, terms) => :amount(
+      if takes_list(name) {
+        of_list(name, listed(terms, answers))
+      } else {
+        of_figures(name, terms.map(each => figure(answer(each, answers))))
+      }
+    )
+  }
+
+  if found is :error(code) { fail Failed { code } }
+  found
+}
+
+pub fn takes_list(name: Str) -> Bool { name is "SUM" | "AVERAGE" | "MIN" | "MAX" | "AND" | "OR" }
+
+fn figure(shown: Shown) -> Integer {
+  if shown is :words(_) { fail Failed { code: "#VALUE!" } }
+  Integer.from_int(if shown is :amount(units) { units } else { 0 })
+}
+
+fn fitted(units: Integer) -> Int { units.to_int() else fail Failed { code: "#NUM!" } }
+
+fn flag(holds: Bool) -> Int {
+  if holds { one } else { 0 }
+}
+
+// Long division, with a half going away from zero.
+fn quotient(above: Integer, below: Integer) -> Integer {
+  doubled = above.abs().mul_int(2).add(below.abs()).div_rem_floor(below.abs().mul_int(2))
+    else fail Failed { code: "#DIV/0!" }
+  doubled.quotient.mul_int(above.sign() * below.sign())
+}
+
+fn operate(symbol: Str, left: Shown, right: Shown) -> Int {
+  if symbol is not "+" | "-" | "*" | "/" | "^" {
+    (a, b) = (rank(left, right), rank(right, left))
+    return flag(symbol.contains(if a < b { "<" } else if a > b { ">" } else { "=" }))
+  }
+
+  (a, b, unit) = (figure(left), figure(right), Integer.from_int(one))
+  fitted(match symbol {
+    "+" => a.add(b)
+    "-" => a.sub(b)
+    "*" => quotient(a.mul(b), unit)
+    "/" => quotient(a.mul(unit), b)
+    else => raised(a, fitted(b))
+  })
+}
+
+// The order of comparisons. A blank takes the kind of what it's compared with.
+fn rank(shown: Shown, other: Shown) -> (Bool, Int, Text) {
+  match shown {
+    :amount(units) => (false, units, "")
+    :words(words) => (true, 0, words.lower_ascii())
+    else => (other is :words(_), 0, "")
+  }
+}
+
+fn raised(base: Integer, exponent: Int) -> Integer {
+  if base.is_zero() and exponent < 0 { fail Failed { code: "#DIV/0!" } }
+  if exponent % one != 0 or (exponent / one).abs() > 36_600 { fail Failed { code: "#NUM!" } }
+
+  var above = Integer.from_int(one), below = Integer.from_int(1)
+  for _ in 0..(exponent / one).abs() {
+    above = if exponent > 0 { above.mul(base) } else { above.mul_int(one) }
+    below = if exponent > 0 { below.mul_int(one) } else { below.mul(base) }
+  }
+
+  quotient(above, below)
+}
+
+fn listed(terms: [Term], answers: Answers) -> List<Int> fails Failed {
+  var amounts = List<Int>()
+  for term in terms {
+    if term is not :mark(_) | :range(_, _) {
+      amounts.push(fitted(figure(answer(term, answers))))
+      continue
+    }
+
+    for spot in term.mentions() {
+      if answers.get(spot) is some(:error(code)) { fail Failed { code } }
+      if answers.get(spot) is some(:amount(units)) { amounts.push(units) }
+    }
+  }
+
+  amounts
+}
+
+fn of_list(name: Str, amounts: [Int]) -> Int {
+  var total = Integer.from_int(0)
+  for units in amounts { total = total.add_int(units) }
+  if amounts.is_empty() and name is "AND" | "OR" { fail Failed { code: "#VALUE!" } }
+
+  match name {
+    "SUM" => fitted(total)
+    "AVERAGE" => fitted(quotient(total, Integer.from_int(amounts.size)))
+    "MIN" => amounts.sorted().first() else 0
+    "MAX" => amounts.sorted().last() else 0
+    "AND" => flag(not amounts.has(0))
+    else => flag(amounts.any(units => units != 0))
+  }
+}
+
+fn of_figures(name: Str, figures: [Integer]) -> Int {
+  if name == "NOT" { return flag(figures[0].is_zero()) }
+  if name == "ABS" { return fitted(figures[0].abs()) }
+
+  // As on paper: the last digits are struck out, and what they were decides whether to carry.
+  digits = figures[0].abs().decimal().pad_start(40, '0')
+  struck = (6 - fitted(figures[1]) / one).clamp(0, 30)
+  (kept, lost) = (digits[..40 - struck], digits[40 - struck..])
+  carries = match name {
+    "ROUNDDOWN" => false
+    "ROUNDUP" => lost.bytes.any(digit => digit != '0')
+    else => struck > 0 and lost[0] >= '5'
+  }
+
+  whole = Integer.parse_decimal(kept) else panic("they're digits")
+  scale = Integer.from_int(10).pow(struck).mul_int(figures[0].sign())
+  fitted(whole.add_int(if carries { 1 } else { 0 }).mul(scale))
+}
+
+pub fn Shown.printed(self) -> Text {
+  match self {
+    :nothing => ""
+    :words(text) | :error(text) => text
+    :amount(units) => {
+      var fraction = (units % one).abs().zero_pad(6)
+      while fraction.ends_with("0") { _ = fraction.pop() }
+      point = if fraction.is_empty() { "" } else { "." }
+      "{if units < 0 { "-" } else { "" }}{(units / one).abs()}{point}{fraction}"
+    }
+  }
+}
