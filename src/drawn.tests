@@ -175,7 +175,7 @@ fn as_csv(texts: [(Spot, Text)]) -> Text {
   text
 }
 
-fn typed_sheet(edit rng: Rng, cells: Cells) -> Text {
+pub fn typed_sheet(edit rng: Rng, cells: Cells) -> Text {
   as_csv(
     cells.map(
       (spot, term) => (
@@ -230,7 +230,7 @@ test "the sheet and its program both give the model's values" (seed: u64) {
   expect sheet.to_csv(program.run(program.parse(translate.translate(source)))) == expected
 }
 
-fn address(spot: Spot) -> Address { Address { row: spot.row, column: spot.column } }
+pub fn address(spot: Spot) -> Address { Address { row: spot.row, column: spot.column } }
 
 test "two formulas count as copies exactly when pasting one gives the other" (seed: u64) {
   var rng = random.new(seed)

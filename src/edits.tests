@@ -1,0 +1,158 @@
+// Edits drawn tables by hand, and expects the program to list those cells and no others.
+import random { Rng }
+import ./drawn
+import ./model { Cells, Mark, Spot, Term, one }
+import ./program
+import ./sheet { Sheet }
+import ./translate
+
+// Tables are made running down, and are then turned if they're to run across.
+const first_row = 5
+
+type Table { cells: Cells, last_row: Int, last_column: Int }
+
+fn amount(whole: Int) -> Term { :constant(:amount(whole * one)) }
+
+fn label(text: Str) -> Term { :constant(:words(text)) }
+
+fn mark(row: Int, column: Int, is_fixed: Bool = false) -> Mark {
+  Mark { spot: Spot { row, column }, is_row_fixed: is_fixed, is_column_fixed: is_fixed }
+}
+
+// A formula for the first row, and whether it needs a starting value there instead.
+fn draw_rule(edit rng: Rng, column: Int) -> (Term, Bool) {
+  input = mark(first_row, rng.between(1, column - 1))
+  above = Term.mark(mark(first_row - 1, column))
+  rate = Term.mark(mark(rng.between(1, 2), 2, is_fixed: true))
+  (rule, needs_start): (Term, Bool) = match rng.below(4) {
+    0 => (:function("ROUND", [:operation("*", :mark(input), rate), amount(2)]), false)
+    1 => (
+      :operation(
+        "*",
+        :function("SUM", [:range(Mark { ..input, is_row_fixed: true }, input)]),
+        rate,
+      ),
+      false,
+    )
+    2 => (:operation("*", above, :operation("+", amount(1), rate)), true)
+    else => (:operation("+", :operation("*", above, rate), :mark(input)), true)
+  }
+
+  // The fee keeps each column's formula apart from the others.
+  (:operation("-", rule, amount(column)), needs_start)
+}
+
+// Two rates, headings, a column of data, some filled columns and perhaps a row of totals.
+fn draw_table(edit rng: Rng) -> Table {
+  var cells = Cells()
+  for row in 1..=2 {
+    cells[Spot { row, column: 1 }] = label("Rate {row}")
+    cells[Spot { row, column: 2 }] = :constant(:amount(row * 35_000))
+  }
+
+  (last_row, last_column) = (first_row + rng.between(7, 14), rng.between(2, 5))
+  has_totals = rng.below(2) == 0
+  cells[Spot { row: first_row - 1, column: 1 }] = label("Pay")
+  for row in first_row..=last_row {
+    cells[Spot { row, column: 1 }] = amount(rng.between(100, 999))
+  }
+
+  if has_totals {
+    cells[Spot { row: last_row + 1, column: 1 }] = label("Total")
+  }
+
+  for column in 2..=last_column {
+    top = Spot { row: first_row, column }
+    (rule, needs_start) = draw_rule(edit rng, column)
+    cells[Spot { row: first_row - 1, column }] = label("Fund {column}")
+    for row in first_row..=last_row {
+      cells[Spot { row, column }] = rule.pasted(top, Spot { row, column })
+    }
+
+    if needs_start { cells[top] = amount(1000) }
+    if has_totals {
+      cells[Spot { row: last_row + 1, column }] =
+        :function("SUM", [:range(mark(first_row, column), mark(last_row, column))])
+    }
+  }
+
+  Table { cells, last_row, last_column }
+}
+
+type Edit = typed_over | own_value | text | cleared | lost_dollar | wrong_rate | adjusted
+
+// What's left in a cell that held `term` and showed `shown`.
+fn Edit.applied(self, term: Term, shown: model.Shown) -> Term? {
+  match self {
+    :typed_over => amount(7)
+    :own_value => Term.constant(shown)
+    :text => label("Retired")
+    :cleared => none
+    :lost_dollar => term.with_marks(each => Mark { ..each, is_row_fixed: false })
+    :wrong_rate => term.with_marks(each => {
+      if each.spot.row > 2 { each } else { mark(3 - each.spot.row, 2, is_fixed: true) }
+    })
+    :adjusted => Term.operation("+", term, amount(0))
+  }
+}
+
+fn turned(spot: Spot) -> Spot { Spot { row: spot.column, column: spot.row } }
+
+fn turned_cells(cells: Cells) -> Cells {
+  Map.of_pairs(
+    cells.map(
+      (spot, term) => (
+        turned(spot),
+        term.with_marks(each => Mark {
+          spot: turned(each.spot),
+          is_row_fixed: each.is_column_fixed,
+          is_column_fixed: each.is_row_fixed,
+        }),
+      )
+    )
+  )
+}
+
+// Expects the exceptions to be just the cells where `after` differs from `before`.
+fn expect_listed(edit rng: Rng, before: Cells, after: Cells) {
+  is_across = rng.below(2) == 0
+  edited = before.keys().filter(spot => after.get(spot) != before.get(spot))
+  expected = edited.map(spot => drawn.address(if is_across { turned(spot) } else { spot }))
+
+  typed = drawn.typed_sheet(edit rng, if is_across { turned_cells(after) } else { after })
+  steps = program.parse(translate.translate(Sheet.parse(typed)))
+  listed = steps.filter(step => step.origin is :exception).map(step => step.cell)
+  expect listed.sorted() == expected.sorted()
+}
+
+fn Table.edited(self, edits: [(Spot, Edit)]) -> Cells {
+  answers = model.calculate(@cells) else panic("a table has no cycle")
+  var cells = copy @cells
+  for (spot, change) in edits {
+    (some(term), some(shown)) =
+      (@cells.get(spot), answers.get(spot)) else panic("the table is full")
+    if change.applied(term, shown) is some(left) {
+      cells[spot] = left
+    } else {
+      _ = cells.swap_remove(spot)
+    }
+  }
+
+  cells
+}
+
+test "hand edits inside a table are all listed, and nothing else is" (seed: u64, edits: [Edit; 3]) {
+  var rng = random.new(seed)
+  made = draw_table(edit rng)
+  placed = edits.map(change => {
+    (
+      Spot {
+        row: rng.between(first_row + 2, made.last_row - 1),
+        column: rng.between(2, made.last_column),
+      },
+      change,
+    )
+  })
+
+  expect_listed(edit rng, made.cells, made.edited(placed))
+}
