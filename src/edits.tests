@@ -154,5 +154,8 @@ test "hand edits inside a table are all listed, and nothing else is" (seed: u64,
     )
   })
 
-  expect_listed(edit rng, made.cells, made.edited(placed))
+  // Three copies of another formula in one column may be a change of rule, as NOTES.md says.
+  is_new_rule = edits[0] is :lost_dollar | :wrong_rate | :adjusted
+    and placed.all(((spot, change)) => spot.column == placed[0].0.column and change == edits[0])
+  expect_listed(edit rng, made.cells, made.edited(placed[..if is_new_rule { 2 } else { 3 }]))
 }

@@ -42,6 +42,7 @@ test "a change of rule starts a new region" {
   expect found_in_column("ppppqqq") == "B1:B4 B5:B7"
   expect found_in_column("ppqpppqqqqqqq") == "B1:B6!B3 B7:B13"
   expect found_in_column("ppppqqqpppp") == "B1:B11!B5!B6!B7"
+  expect found_in_column("ppppqqqp") == "B1:B4 B5:B8!B8"
 }
 
 test "a row of headings or an empty row ends a table" {
