@@ -30,7 +30,8 @@
   each cell where an error begins.
 - Case, spaces and needless parentheses don't make formulas differ. `=5` is the same as a typed 5.
 - A region is two or more copies in one column or one row. A block of copies makes a region for each
-  column, or for each row if it's wider than it's tall.
+  column, or for each row if it's wider than it's tall. Where two formulas compete for a cell, the
+  one with more copies in its own column or row gets it.
 - Whatever lies between copies is an exception. But a region is split at a row (or, going across, a
   column) with only labels and blanks, where its copies are too scattered, and where another formula
   has at least three copies and more than the region has on that side.

@@ -159,3 +159,18 @@ test "hand edits inside a table are all listed, and nothing else is" (seed: u64,
     and placed.all(((spot, change)) => spot.column == placed[0].0.column and change == edits[0])
   expect_listed(edit rng, made.cells, made.edited(placed[..if is_new_rule { 2 } else { 3 }]))
 }
+
+test "a formula that's dragged over the columns beside it is listed in each" (seed: u64) {
+  var rng = random.new(seed)
+  made = draw_table(edit rng)
+  var cells = copy made.cells
+  for _ in 0..2 {
+    from = Spot { row: rng.between(first_row + 2, made.last_row - 1), column: 2 }
+    for column in 3..=rng.between(2, made.last_column) {
+      to = Spot { ..from, column }
+      cells[to] = made.cells.get(from)?.pasted(from, to) else panic("the table is full")
+    }
+  }
+
+  expect_listed(edit rng, made.cells, cells)
+}

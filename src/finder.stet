@@ -10,6 +10,9 @@ const rule_change_copies = 3
 
 type Finder { source: read Sheet, taken: Set<Address> = Set(), regions: List<Region> = [] }
 
+// The copies of one formula that are in one column, or in one row.
+data Line { group: Int, copies: List<Address> }
+
 // The regions don't overlap, and come in reading order.
 pub fn find_regions(source: Sheet) -> List<Region> {
   var copies = Map<Formula, List<Address>>()
@@ -17,12 +20,25 @@ pub fn find_regions(source: Sheet) -> List<Region> {
     if written is not :literal(_) { copies.get_or_insert(written, []).push(cell) }
   }
 
-  // The commonest formula chooses first, so that a rare one is the exception.
+  groups = copies.entry_list().sorted_by(entry => -entry.value.size)
+  axes = groups.map(group => main_axis(group.value))
+  var lines = List<Line>()
+  for index, group in groups {
+    for _, in_line in group.value.group_by(cell => cell.line(axes[index])) {
+      if in_line.size >= 2 { lines.push(Line { group: index, copies: in_line }) }
+    }
+  }
+
+  // The formula with the most copies in a line chooses first, so that a rare one is the exception,
+  // however common it is elsewhere.
   var finder = Finder { source }
-  for group in copies.entry_list().sorted_by(entry => -entry.value.size) {
-    axis = main_axis(group.value)
-    finder.add_regions(group.key, group.value, axis)
-    finder.add_regions(group.key, group.value, axis.other())
+  lines.sort_by(line => -line.copies.size)
+  for line in lines {
+    finder.add_regions(groups[line.group].key, line.copies, axes[line.group])
+  }
+
+  for index, group in groups {
+    finder.add_regions(group.key, group.value, axes[index].other())
   }
 
   finder.regions.sorted_by(found => found.strip.start())

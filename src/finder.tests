@@ -54,6 +54,22 @@ test "formulas may be copied across" {
     == "C1:G1 C2:G2!E2"
 }
 
+// B's formula is dragged over C and D in each row that `plan` marks with a >.
+fn found_after_dragging(plan: Str) -> Text {
+  var text = ""
+  for index, letter in plan.bytes {
+    (row, c, d) = if letter == '>' { (index + 1, 2, 2) } else { (index + 1, 3, 4) }
+    text.add("1,=A{row}*2,=B{row}*{c},=C{row}*{d}\n")
+  }
+
+  found(text)
+}
+
+test "a neighbor's formula doesn't make a region of its own inside a longer one" {
+  expect found_after_dragging("..>..") == "B1:B5 C1:C5!C3 D1:D5!D3"
+  expect found_after_dragging("..>.>..") == "B1:B7 C1:C7!C3!C5 D1:D7!D3!D5"
+}
+
 test "the first and last cells may be exceptions too" {
   expect found_in_column(each("7ppp7", "qpppq")) == "B1:B5!B1!B5"
   expect found_in_column("ppppqq") == "B1:B6!B5!B6"
