@@ -36,8 +36,11 @@
   column) with only labels and blanks, where its copies are too scattered, and where another formula
   has at least three copies and more than the region has on that side.
 - A cell just past a region's end is an exception if the formula would make sense there. Starting
-  values, totals, blanks, three copies of another formula, and a run as long as the region aren't.
-  They're written as statements of their own.
+  values, totals, three copies of another formula, and a run as long as the region aren't. They're
+  written as statements of their own.
+- One blank or one text just past the end is an exception if the table goes on beside it, and so is
+  one number whose input is blank. Neither is if it's the first cell in its column, or if its row
+  begins with a label, such as "Total", and the region's end row doesn't.
 - Where one region directly follows another, a comment says that the formula changes there.
 - Regions that feed each other share a loop. If no single loop can run a region, it's written as
   several, each with its own exceptions.

@@ -174,3 +174,24 @@ test "a formula that's dragged over the columns beside it is listed in each" (se
 
   expect_listed(edit rng, made.cells, cells)
 }
+
+test "a hand edit in a loop's first or last row is listed" (
+  seed: u64,
+  change: Edit,
+  is_last: Bool,
+) {
+  var rng = random.new(seed)
+  made = draw_table(edit rng)
+  column = rng.between(2, made.last_column)
+  has_start = made.cells.get(Spot { row: first_row, column }) is some(:constant(_))
+  row = if is_last { made.last_row } else if has_start { first_row + 1 } else { first_row }
+
+  // A row of starting values is often left empty beside them. README.md gives this limit.
+  is_by_start = row == first_row
+    and made.cells.any(
+      (spot, term) => spot.row == row and 1 < spot.column < column and term is :constant(_)
+    )
+  if is_by_start and change is :cleared | :text { return }
+
+  expect_listed(edit rng, made.cells, made.edited([(Spot { row, column }, change)]))
+}

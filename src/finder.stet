@@ -41,6 +41,7 @@ pub fn find_regions(source: Sheet) -> List<Region> {
     finder.add_regions(group.key, group.value, axes[index].other())
   }
 
+  finder.add_doubtful_ends()
   finder.regions.sorted_by(found => found.strip.start())
 }
 
@@ -144,12 +145,98 @@ fn Finder.may_be_edit(self, cell: Address, edge: Address, axis: Axis) -> Bool {
   match @source.kind(cell) {
     :blank => false
     :constant | :formula => true
-    :label => [-1, 1].any(side => {
-      beside = cell.moved(axis.other(), side) else return false
-      inward = edge.moved(axis.other(), side) else return false
-      @source.kind(beside) is :formula and @source.at(beside) == @source.at(inward)
-    })
+    :label => @is_filled_beside(cell, edge, axis)
   }
+}
+
+fn Finder.is_filled_beside(self, cell: Address, edge: Address, axis: Axis) -> Bool {
+  [-1, 1].any(side => {
+    beside = cell.moved(axis.other(), side) else return false
+    inward = edge.moved(axis.other(), side) else return false
+    @source.kind(beside) is :formula and @source.at(beside) == @source.at(inward)
+  })
+}
+
+// Gives each region one more cell at either end, where there's some sign of a hand edit. This comes
+// last, so that weak evidence never takes a cell from another region.
+fn Finder.add_doubtful_ends(edit self) {
+  for index in 0..@regions.size {
+    core = @regions[index].strip
+    ends = [-1, 1].filter_map(step => @doubtful_end(core, @regions[index].pattern, step))
+    if ends.is_empty() { continue }
+
+    @taken.extend(ends)
+    strip = Strip.spanning(core.axis, (ends + [core.start(), core.end()]).sorted())
+    @regions[index] = Region.over(@source, strip, @regions[index].pattern)
+  }
+}
+
+// Two such cells in a row look like a column that was meant to stop.
+fn Finder.doubtful_end(self, core: Strip, pattern: Formula, step: Int) -> Address? {
+  edge = if step < 0 { core.start() } else { core.end() }
+  cell = try edge.moved(core.axis, step)
+  if @taken.has(cell) or @may_be_heading_or_total(cell, edge, core.axis) { return none }
+  if not @looks_edited(cell, edge, core, pattern) { return none }
+
+  is_run = cell.moved(core.axis, step) is some(next)
+    and @source.kind(next) == @source.kind(cell)
+    and @looks_edited(next, cell, core, pattern)
+  if is_run { none } else { cell }
+}
+
+// A blank or text looks edited where the table goes on, and a number where its input is missing.
+fn Finder.looks_edited(self, cell: Address, edge: Address, core: Strip, pattern: Formula) -> Bool {
+  match @source.kind(cell) {
+    :formula => false
+    :blank | :label =>
+      @table_goes_on(cell, edge, core.axis, pattern) and @would_fit(pattern, cell, core)
+    :constant => level_inputs(pattern, core.axis).any(input => @is_missing(input, cell))
+      and @would_fit(pattern, cell, core, may_lack_input: true)
+  }
+}
+
+fn Finder.is_missing(self, input: Reference, cell: Address) -> Bool {
+  input.resolve(cell) is some(target) and @source.kind(target) is :blank
+}
+
+// What a formula reads in its own row, or going across, in its own column. A range that lies wholly
+// there is left out, since a row of totals often skips a column on purpose.
+fn level_inputs(pattern: Formula, axis: Axis) -> List<Reference> {
+  pattern.corners().flat_map(((from, to)) => {
+    level = [from, to].filter(reference => reference.is_level(axis))
+    if level.size == 2 and from != to { [] } else { level }
+  })
+}
+
+// A running value that reads nothing in its own row goes as far as any data beside it.
+fn Finder.table_goes_on(self, cell: Address, edge: Address, axis: Axis, pattern: Formula) -> Bool {
+  if @is_filled_beside(cell, edge, axis) { return true }
+
+  if pattern.references().any(reference => reference.is_level(axis)) {
+    level_inputs(pattern, axis).any(input => @goes_on(input.resolve(edge), input.resolve(cell)))
+  } else {
+    [-1, 1].any(side => @goes_on(edge.moved(axis.other(), side), cell.moved(axis.other(), side)))
+  }
+}
+
+// Whether these neighbors are both data, or copies of one formula.
+fn Finder.goes_on(self, inward: Address?, outward: Address?) -> Bool {
+  (some(from), some(to)) = (inward, outward) else return false
+  match @source.kind(to) {
+    :constant => @source.kind(from) is :constant
+    :formula => @source.at(from) == @source.at(to)
+    :blank | :label => false
+  }
+}
+
+// Whether the cell is the first in its column, or its row begins with a label such as "Total".
+fn Finder.may_be_heading_or_total(self, cell: Address, edge: Address, axis: Axis) -> Bool {
+  above = cell.moved(axis, -1) else return true
+  @source.kind(above) is :blank or (@is_labeled(cell, axis) and not @is_labeled(edge, axis))
+}
+
+fn Finder.is_labeled(self, cell: Address, axis: Axis) -> Bool {
+  @source.kind(axis.address(1, cell.position(axis))) is :label
 }
 
 fn Finder.is_total(self, cell: Address, core: Strip) -> Bool {
@@ -165,11 +252,19 @@ fn Finder.starts_rule(self, cell: Address, axis: Axis, step: Int) -> Bool {
 }
 
 // Whether a copy of the pattern would make sense in this cell.
-fn Finder.would_fit(self, pattern: Formula, cell: Address, core: Strip) -> Bool {
+fn Finder.would_fit(
+  self,
+  pattern: Formula,
+  cell: Address,
+  core: Strip,
+  may_lack_input: Bool = false,
+) -> Bool {
   if pattern.areas(cell).any(area => area.has(cell)) { return false }
 
-  pattern.corners()
-    .all(((from, to)) => @finds_input(from, cell, core) and @finds_input(to, cell, core))
+  pattern.references().all(reference => {
+    is_excused = may_lack_input and reference.is_level(core.axis) and @is_missing(reference, cell)
+    is_excused or @finds_input(reference, cell, core)
+  })
 }
 
 // A heading is no input. Other text, or a blank, is one only if a real copy reads the like.

@@ -93,3 +93,24 @@ test "text at the end is an exception only if the table goes on beside it" {
   expect found("1,1\n=A1+1,=B1*2\n=A2+1,=B2*2\n7+0,=B3*2") == "A2:A4!A4 B2:B4"
   expect found("1,1\n=A1+1,=B1*2\n=A2+1,=B2*2\nTotal,=SUM(B1:B3)") == "A2:A3 B2:B3"
 }
+
+// B2:B5 are copies, between the rows that are given.
+fn found_between(top: Str, bottom: Str) -> Text {
+  found("{top}\n100,=A2*0.08\n100,=A3*0.08\n100,=A4*0.08\n100,=A5*0.08\n{bottom}")
+}
+
+test "a formula that's cleared or typed over in a table's last row is an exception" {
+  expect found_between("Pay,Paid", each(",50", "100,", "100,Retired")) == "B2:B6!B6"
+  expect found("Pay,Paid\n{each(",50", "100,", "100,New")}\n100,=A3*0.08\n100,=A4*0.08")
+    == "B2:B4!B2"
+}
+
+test "a heading, a total or a column that stops isn't an edit at the end" {
+  expect found_between(each("Pay,Paid", ",2027"), each("", "Total,32", "=SUM(A2:A5),", ",=B5*2"))
+    == "B2:B5"
+  expect found_between("Pay,Paid", each("100,\n100,", "100,Retired\n100,Retired", ",50\n,60"))
+    == "B2:B5"
+  expect found_between("2027,Paid", "") == "B2:B5"
+  expect found("Year,Age,Pay,Tax\n1,60,5,1\n2,61,5,1\nTotal,,=SUM(C2:C3),=SUM(D2:D3)") == "C4:D4"
+  expect found("Pot,Interest\n100,\n=A2+B2+5,=A3*0.05\n=A3+B3+5,=A4*0.05") == "A3:A4 B3:B4"
+}

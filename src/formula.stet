@@ -80,6 +80,9 @@ pub fn Reference.index(self, axis: Axis) -> Index {
   if axis is :down { @row } else { @column }
 }
 
+// Whether this names a cell in the formula's own row, or for `across`, in its own column.
+pub fn Reference.is_level(self, axis: Axis) -> Bool { @index(axis) == :relative(0) }
+
 // The opposite corners of everything that the formula mentions. A lone cell is both corners.
 pub fn Formula.corners(self) -> List<(Reference, Reference)> {
   match self {
