@@ -8,7 +8,7 @@ import ./parser
 import ./sheet { Refusal }
 
 // The formulas of loops are numbered in the order that they're written.
-pub type Origin = alone | loop_formula(Int) | exception
+pub type Origin = alone | loop_formula(Int, Axis) | exception
 
 pub data Assignment { cell: Address, written: Formula, origin: Origin = :alone }
 
@@ -179,7 +179,7 @@ fn Reader.read_loop_formula(
   }
 
   strip = Strip { axis, line, first: min(span.from, span.to), last: max(span.from, span.to) }
-  origin = Origin.loop_formula(@loop_formulas)
+  origin = Origin.loop_formula(@loop_formulas, axis)
   var steps = Map.of(strip.cells(), cell => (cell, Assignment { cell, written, origin }))
   while eat_keyword(edit input, "except") {
     cell = @read_cell(edit input)

@@ -1,8 +1,8 @@
 // Turns a sheet into a program, and checks the program's text against the sheet.
 import ./finder
 import ./formula { Formula, Reference }
-import ./grid { Address }
-import ./program { Assignment }
+import ./grid { Address, Axis }
+import ./program { Assignment, Origin }
 import ./region { Region }
 import ./sheet { Refusal, Sheet }
 import ./writer
@@ -26,11 +26,12 @@ fn is_faithful(text: Str, source: Sheet, regions: [Region]) -> Bool {
     )
     and only_copies_share_formulas(steps, source)
     and lists_exceptions(steps, regions)
+    and misses_no_plain_loop(steps, source)
 }
 
 fn only_copies_share_formulas(steps: [Assignment], source: Sheet) -> Bool {
   steps.group_by(step => step.origin).all((origin, group) => {
-    origin is not :loop_formula(_)
+    origin is not :loop_formula(_, _)
       or group.all(step => source.at(step.cell) == source.at(group[0].cell))
   })
 }
@@ -39,6 +40,47 @@ fn lists_exceptions(steps: [Assignment], regions: [Region]) -> Bool {
   listed = steps.filter(step => step.origin is :exception).map(step => step.cell)
   odd = regions.flat_map(found => found.exceptions.keys().map(position => found.strip.at(position)))
   Set.of(listed) == Set.of(odd)
+}
+
+// This works from the sheet alone, so it holds the finder to what's beyond doubt. Two copies side
+// by side aren't both left out of the loops, and nor is a lone odd cell between two copies.
+fn misses_no_plain_loop(steps: [Assignment], source: Sheet) -> Bool {
+  origins = Map.of(steps, step => (step.cell, step.origin))
+  source.cells.all((cell, written) => {
+    written is :literal(_)
+      or Axis.all.all(axis => is_followed_well(cell, written, axis, origins, source))
+  })
+}
+
+fn is_followed_well(
+  cell: Address,
+  written: Formula,
+  axis: Axis,
+  origins: Map<Address, Origin>,
+  source: Sheet,
+) -> Bool {
+  next = cell.moved(axis, 1) else return true
+  if is_copy(next, written, source) {
+    return is_in_loop(cell, origins) or is_in_loop(next, origins)
+  }
+
+  beyond = next.moved(axis, 1) else return true
+  if not is_copy(beyond, written, source) or source.is_divider(next, axis) { return true }
+
+  // Where regions cross, the copies may belong to the other one.
+  is_in_loop(next, origins) or [cell, beyond].any(each => match origins.get(each) {
+    some(:exception) => true
+    some(:loop_formula(_, along)) => along != axis
+    else => false
+  })
+}
+
+fn is_copy(cell: Address, written: Formula, source: Sheet) -> Bool {
+  source.cells.get(cell) is some(other) and other == written
+}
+
+fn is_in_loop(cell: Address, origins: Map<Address, Origin>) -> Bool {
+  origins.get(cell) is some(:loop_formula(_, _) | :exception)
 }
 
 // The formula with every reference fixed. Equal results mean equal values, whatever the inputs.

@@ -33,6 +33,27 @@ test "the check doesn't take the regions' word for which cells are copies" {
   expect not is_faithful(text, Sheet.parse("=B$1\n=B1"), [])
 }
 
+// Whether the check passes a program that's written from just these strips of column B.
+fn passes_with(text: Str, spans: [(grid.Position, grid.Position)]) -> Bool {
+  source = Sheet.parse(text)
+  regions = spans.map(((first, last)) => {
+    strip = grid.Strip { axis: :down, line: 2, first, last }
+    Region.over(source, strip, source.at(strip.start()))
+  })
+
+  is_faithful(writer.write(source, regions), source, regions)
+}
+
+test "the check notices a finder that misses a loop, or steps around an edit" {
+  expect not passes_with("1,=A1\n1,=A2", [])
+
+  edited = "1,=A1\n1,=A2\n1,{each("7", "", "Retired", "=$A3")}\n1,=A4\n1,=A5"
+  expect passes_with(edited, [(1, 5)])
+  expect not passes_with(edited, [])
+  expect not passes_with(edited, [(1, 2), (4, 5)])
+  expect not passes_with("=A2,7,=C2", [])
+}
+
 fn expect_same_values(text: Str) {
   source = Sheet.parse(text)
   expect program.run(program.parse(translate(source))) == source.values
@@ -111,6 +132,25 @@ test "any sheet of overlapping fills is translated" (seed: u64) {
 
     rows = next
   }
+
+  expect_same_values(as_csv(rows))
+}
+
+// With so few kinds of cell, regions cross, touch and compete far more than in a real sheet.
+test "any patchwork of a few formulas passes the check" (seed: u64) {
+  var rng = random.new(seed)
+  kinds = ["=$Z$1", "=$Z$2", "=Zn", "=Zn+Yn", "7", "", "Pay"]
+  weights = kinds.map(_ => rng.float().powi(3) + 0.01)
+  width = rng.between(1, side)
+  rows = List.filled_by(side, row => {
+    var cells = List.filled_by(
+      width,
+      _ => kinds[rng.weighted(weights) else panic("they're positive")].replace("n", "{row + 1}"),
+    )
+    cells.grow_to(25, "")
+    cells.push(if rng.below(4) == 0 { "" } else { "3" })
+    cells
+  })
 
   expect_same_values(as_csv(rows))
 }
