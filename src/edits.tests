@@ -113,16 +113,40 @@ fn turned_cells(cells: Cells) -> Cells {
   )
 }
 
-// Expects the exceptions to be just the cells where `after` differs from `before`.
-fn expect_listed(edit rng: Rng, before: Cells, after: Cells) {
-  is_across = rng.below(2) == 0
-  edited = before.keys().filter(spot => after.get(spot) != before.get(spot))
-  expected = edited.map(spot => drawn.address(if is_across { turned(spot) } else { spot }))
+// The comment for an edited cell. What the loop would give is what the cell shows once its formula
+// has been put back, and the whole sheet has been calculated again.
+fn expected_comment(spot: Spot, before: Cells, after: Cells) -> Text {
+  var mended = copy after
+  mended[spot] = before.get(spot) else panic("only filled cells are edited")
+  (actual, usual) = (shown_at(spot, after), shown_at(spot, mended))
+  what = match after.get(spot) {
+    none => "left blank"
+    some(:constant(_)) => "typed in"
+    some(_) => "another formula, giving {actual}"
+  }
 
-  typed = drawn.typed_sheet(edit rng, if is_across { turned_cells(after) } else { after })
-  steps = program.parse(translate.translate(Sheet.parse(typed)))
-  listed = steps.filter(step => step.origin is :exception).map(step => step.cell)
-  expect listed.sorted() == expected.sorted()
+  "{drawn.address(spot)}: {what}; the loop would give {if usual == actual { "the same" } else { usual }}"
+}
+
+fn shown_at(spot: Spot, cells: Cells) -> Text {
+  answers = model.calculate(cells) else panic("a table has no cycle")
+  answers.get(spot)?.printed() else ""
+}
+
+// Expects the exceptions to be just the cells that were edited, each with its true figures.
+fn expect_listed(edit rng: Rng, made: Cells, edited: Cells) {
+  (before, after) = if rng.below(2) == 0 {
+    (turned_cells(made), turned_cells(edited))
+  } else {
+    (made, edited)
+  }
+
+  odd = before.keys().filter(spot => after.get(spot) != before.get(spot))
+
+  listing =
+    program.parse_listing(translate.translate(Sheet.parse(drawn.typed_sheet(edit rng, after))))
+  expect listing.exceptions.map(each => (each.cell, each.comment)).sorted()
+    == odd.map(spot => (drawn.address(spot), expected_comment(spot, before, after))).sorted()
 }
 
 fn Table.edited(self, edits: [(Spot, Edit)]) -> Cells {

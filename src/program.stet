@@ -12,6 +12,12 @@ pub type Origin = alone | loop_formula(Int, Axis) | exception
 
 pub data Assignment { cell: Address, written: Formula, origin: Origin = :alone }
 
+// An `except` line, with the loop's formula that it replaces and the comment that follows it.
+pub data Exception { cell: Address, written: Formula, replaced: Formula, comment: Text }
+
+// The assignments are in the order that they run, with the loops unrolled.
+pub data Listing { assignments: List<Assignment>, exceptions: List<Exception> }
+
 const keywords = [
   "blank", "col", "column", "data", "end", "except", "false", "for", "loop", "row", "true",
 ]
@@ -37,8 +43,9 @@ pub table line_word(axis: Axis) -> Str {
   :across => "row"
 }
 
-// Returns the assignments in the order that they run, with the loops unrolled.
-pub fn parse(text: Str) -> List<Assignment> {
+pub fn parse(text: Str) -> List<Assignment> { parse_listing(text).assignments }
+
+pub fn parse_listing(text: Str) -> Listing {
   var input = scan.new(text, scan.Comments { line: "//" }), reader = Reader {}
   while input.skip_to_token() is not none {
     reader.read_statement(edit input) catch e {
@@ -46,7 +53,7 @@ pub fn parse(text: Str) -> List<Assignment> {
     }
   }
 
-  reader.assignments
+  Listing { assignments: take reader.assignments, exceptions: take reader.exceptions }
 }
 
 // A cell that the program never sets is blank. One that it sets later mustn't be used yet.
@@ -77,6 +84,7 @@ type Meaning = cell(Address) | line(Axis, Position)
 type Reader {
   names: Map<Text, Meaning> = Map(),
   assignments: List<Assignment> = [],
+  exceptions: List<Exception> = [],
   loop_formulas: Int = 0,
 }
 
@@ -162,7 +170,7 @@ fn Reader.read_loop(edit self, edit input: Scanner) {
 
 // name[row] = formula, then perhaps "for 3 to 9", and then any exceptions.
 fn Reader.read_loop_formula(
-  self,
+  edit self,
   edit input: Scanner,
   axis: Axis,
   whole: Span,
@@ -185,10 +193,26 @@ fn Reader.read_loop_formula(
     cell = @read_cell(edit input)
     edit step = steps.get(cell) else fail input.error("the formula above doesn't set {cell}")
     if step.origin is :exception { fail input.error("{cell} is set twice") }
+
+    start = input.offset()
     step = Assignment { ..@read_assignment(edit input, cell), origin: :exception }
+    _ = input.skip_to_token()
+    comment = first_comment(input.text_since(start))
+    @exceptions.push(Exception { cell, written: step.written, replaced: written, comment })
   }
 
   steps.values()
+}
+
+// Two slashes inside quotes don't begin a comment.
+fn first_comment(statement: Str) -> Text {
+  var input = scan.new(statement), is_quoted = false
+  while is_quoted or not input.eat("//") {
+    c = input.next() else return ""
+    if c == '"' { is_quoted = not is_quoted }
+  }
+
+  input.eat_until('\n').trim()
 }
 
 fn Reader.read_formula(self, edit input: Scanner, loop_axis: Axis?) -> Formula {

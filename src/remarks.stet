@@ -86,4 +86,4 @@ pub fn on_rule_changes(regions: [Region]) -> Map<Strip, Text> {
 }
 
 // A line break in a cell's text would end the comment.
-fn quoted(shown: Value) -> Text { printf.replace_control_chars(printer.literal(shown)) }
+pub fn quoted(shown: Value) -> Text { printf.replace_control_chars(printer.literal(shown)) }

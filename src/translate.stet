@@ -1,9 +1,11 @@
 // Turns a sheet into a program, and checks the program's text against the sheet.
+import ./evaluate { Values }
 import ./finder
 import ./formula { Formula, Reference }
 import ./grid { Address, Axis }
-import ./program { Assignment, Origin }
+import ./program { Assignment, Exception, Origin }
 import ./region { Region }
+import ./remarks
 import ./sheet { Refusal, Sheet }
 import ./writer
 
@@ -17,7 +19,8 @@ pub fn translate(source: Sheet) -> Text {
 }
 
 fn is_faithful(text: Str, source: Sheet, regions: [Region]) -> Bool {
-  steps = program.parse(text) catch Refusal(_) { return false }
+  listing = program.parse_listing(text) catch Refusal(_) { return false }
+  steps = listing.assignments
   values = program.run(steps) catch Refusal(_) { return false }
 
   values == source.values
@@ -27,6 +30,7 @@ fn is_faithful(text: Str, source: Sheet, regions: [Region]) -> Bool {
     and only_copies_share_formulas(steps, source)
     and lists_exceptions(steps, regions)
     and misses_no_plain_loop(steps, source)
+    and listing.exceptions.all(exception => has_true_comment(exception, values))
 }
 
 fn only_copies_share_formulas(steps: [Assignment], source: Sheet) -> Bool {
@@ -81,6 +85,21 @@ fn is_copy(cell: Address, written: Formula, source: Sheet) -> Bool {
 
 fn is_in_loop(cell: Address, origins: Map<Address, Origin>) -> Bool {
   origins.get(cell) is some(:loop_formula(_, _) | :exception)
+}
+
+// The comment has to say what the printed program does. It's worked out here from that program's
+// own formulas and values, and so mustn't be merged with the remark that it checks.
+fn has_true_comment(exception: Exception, values: Values) -> Bool {
+  actual = values.get(exception.cell) else :blank
+  usual = evaluate.value_of(exception.replaced, exception.cell, values)
+  what = match exception.written {
+    :literal(:blank) => "left blank"
+    :literal(_) => "typed in"
+    else => "another formula, giving {remarks.quoted(actual)}"
+  }
+
+  instead = if usual == actual { "the same" } else { remarks.quoted(usual) }
+  exception.comment == "{exception.cell}: {what}; the loop would give {instead}"
 }
 
 // The formula with every reference fixed. Equal results mean equal values, whatever the inputs.

@@ -6,7 +6,10 @@ import ./grid
 const doubles = "1,=A1*2\n2,4\n3,=A3*2\n4,=$A4*2\n5,=A5*2"
 const doubles_program = """
   column a @ A  column b @ B  data A1:A5 = 1, 2, 3, 4, 5
-  loop b: row 1 to 5  b[row] = a[row] * 2  except B2 = 4  except B4 = A4 * 2  end
+  loop b: row 1 to 5  b[row] = a[row] * 2
+    except B2 = 4  // B2: typed in; the loop would give the same
+    except B4 = A4 * 2  // B4: another formula, giving 8; the loop would give the same
+  end
   """
 
 test "the check rejects a program that differs from its sheet in any way" {
@@ -19,12 +22,31 @@ test "the check rejects a program that differs from its sheet in any way" {
     ("a[row] * 2", "a[row] + a[row]"),
     ("except B2 = 4", ""),
     ("except B4 = A4 * 2", ""),
-    ("except B2", "except B3 = A3 * 2 except B2"),
+    (
+      "except B2",
+      "except B3 = A3 * 2  // B3: another formula, giving 6; the loop would give the same\nexcept B2",
+    ),
     ("1 to 5", "1 to 4"),
     ("1 to 5", "1 to 6"),
     ("end", ""),
   )
   expect not is_faithful(doubles_program.replace(good, bad), source, regions)
+}
+
+test "the check rejects a comment that's wrong or missing" {
+  source = Sheet.parse("1,=A1*2\n2,5\n3,=A3*2\n4,=A4*3\n5,=A5*2\n6,\n7,=A7*2")
+  regions = finder.find_regions(source)
+  text = translate(source)
+  (good, bad) = each(
+    ("would give 4", "would give 4.000001"),
+    ("would give 4", "would give the same"),
+    ("giving 12", "giving 8"),
+    ("would give 8", "would give 12"),
+    ("B2: typed in", "B3: typed in"),
+    ("left blank", "typed in"),
+    ("// B6: left blank; the loop would give 12", ""),
+  )
+  expect not is_faithful(text.replace(good, bad), source, regions)
 }
 
 test "the check doesn't take the regions' word for which cells are copies" {
@@ -66,6 +88,8 @@ test "awkward sheets" {
       "'\n\"a\r\n\"\"b\"\" // c\",#N/A,=B2",
       "Row,Blank,True,E1,e\n1,=A2,=B2,=C2,=D2\n2,=A3,=B3,=C3,=D3",
       "1,=A1\n1,=#REF!*2\n1,=A3\n1,\"x\ny\"\n1,=A5\n1,\n1,=A7",
+      "1,=A1\n1,\"a\"\" // b\n\"\n1,=A3\n1,\"=\"\"//\n\"\"=A4\"\n\"x\t//\",7\n1,=A6\n1,=A7",
+      "1,=A1\n1,=-9223372036854.775807-A2/1e6\n1,=A3",
       "=SUM(B1:XFD1048576),1\n=XFD1048576,2",
       "={"B1+".repeat(4095)}B1,1",
       "={"ABS(".repeat(4095)}B1{")".repeat(4095)},1",
