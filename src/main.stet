@@ -21,9 +21,16 @@ const unreadable = 2
 const output_lost = 3
 
 fn read_text(file: cli.FileOrDash) -> Text {
-  text = io.reader_or_stdin(file.path()).read_all().into_text()
-    else fail Refusal { message: "the input isn't UTF-8" }
+  bytes = io.reader_or_stdin(file.path()).read_all()
+  text = bytes.utf8()
+    else fail Refusal { message: "line {first_bad_line(bytes)}: the input isn't UTF-8" }
   text.trim_prefix("\u{feff}")
+}
+
+fn first_bad_line(bytes: [u8]) -> Int {
+  index = bytes.split('\n').list().find_where(line => line.utf8() is none)
+    else panic("a line break can't be inside a character")
+  index + 1
 }
 
 fn output_of(command: Command) -> Text {
@@ -41,6 +48,12 @@ fn report(exit_code: u8, message: Str) -> u8 {
 fn main() -> u8 {
   // Nothing is printed until all of the output is ready.
   claim before io.with_stdout(_) { output_of returned _ }
+
+  // There's no other way to print, apart from the help, and success means that all was printed.
+  claim never uses Stdout except [io.with_stdout, cli.read, cli.report]
+  claim every output_of returned output {
+    if result == 0 { io.printed() == output }
+  }
 
   options = cli.read<Options>("unsheet") catch e { return cli.report(e) }
   output = output_of(options.command) catch e {

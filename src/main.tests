@@ -19,9 +19,9 @@ test "bad input prints a reason and nothing else" with scenarios {
   with_tool(() => {
     expect run_command("values -", input: "1,=B1")
       == CommandResult { exit_code: 1, stderr: "unsheet: circular reference: B1 -> B1\n" }
-    write_file("latin.csv", [u8(0xa3)])
+    write_file("latin.csv", concat(["Pay\n€1\n", [u8(0xa3)], "2\n3"]))
     expect run_command("values latin.csv")
-      == CommandResult { exit_code: 1, stderr: "unsheet: the input isn't UTF-8\n" }
+      == CommandResult { exit_code: 1, stderr: "unsheet: line 3: the input isn't UTF-8\n" }
     expect run_command("values x")
       == CommandResult { exit_code: 2, stderr: "unsheet: \"x\": no such file or folder\n" }
     expect run_command("").exit_code == 2

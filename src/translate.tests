@@ -101,6 +101,19 @@ test "an exception may run before a named cell that its pattern uses" {
   expect_same_values("1,=A1*$D$1,Base,=B2+1\n2,5\n3,=A3*$D$1")
 }
 
+test "any text may be a heading, a label or an edit" (heading: Text, label: Text, typed: Text) {
+  rows: List<List<Text>> = [
+    ["'{label}", "5"],
+    ["'{heading}", "'{label}"],
+    ["1", "=A3*$B$1"],
+    ["2", "'{typed}"],
+    ["3", "=A5*$B$1"],
+    ["'{typed}", "=A6"],
+    ["5", "=A7*$B$1"],
+  ]
+  expect_same_values(as_csv(rows))
+}
+
 const side = 8
 
 // Fills a random strip or block, as someone would by dragging a formula.
