@@ -135,10 +135,6 @@ pub fn Area.filled<T>(self, cells: Map<Address, T>) -> List<Address> {
 
   var found = List<Address>()
   for row in @top..@bottom + 1 {
-    invariant every cell: Address {
-      found.has(cell) == (@has(cell) and cells.has(cell) and cell.row < row)
-    }
-
     for column in @left..@right + 1 {
       invariant every cell: Address {
         found.has(cell)

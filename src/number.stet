@@ -144,10 +144,7 @@ fn nearest_big(above: big.Integer, below: big.Integer) -> Number? {
   claim is_nearest(result, above.value(), below.value())
 
   units = try above.div_rounded(below, :half_up)
-  answer = units.to_int().map(count => Number.units(count))
-  spec top = if below.negative { -above.value() } else { above.value() }
-  proof fitting_is_nearest(units.value(), top, below.magnitude.value(), answer)
-  answer
+  Number.units(try units.to_int())
 }
 
 // A size rounded to a multiple of `step`, as ROUNDDOWN, ROUNDUP and ROUND do it.

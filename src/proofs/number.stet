@@ -9,9 +9,6 @@ proof fn fitting_is_nearest(quotient: Int, top: Int, bottom: Int, answer: Number
     <= bottom
   require if answer is some(found) { found.units == quotient } else { not fits(quotient) }
   claim is_nearest(answer, top, bottom) and is_nearest(answer, -top, -bottom)
-
-  if quotient > Int.max_value() { mul_monotonic(Int.max_value() + 1, quotient, bottom) }
-  if quotient < Int.min_value() { mul_monotonic(quotient, Int.min_value() - 1, bottom) }
 }
 
 spec fn is_count_of_steps(steps: Int, size: Int, step: Int, rounding: Round) -> Bool {
@@ -39,21 +36,11 @@ proof fn steps_are_rounded(number: Number, digits: Int, step: i128, steps: i128,
 
   spec size = max(number.units, -number.units)
   size_is_rounded(size, step, if number.units < 0 { -steps } else { steps }, rounding)
-  if digits < -14 {
-    prove Int(10).power(20) == 100_000_000_000_000_000_000 by { unfold Int(10).power(20) 21 }
-    power_grows_with_exponent(10, 20, 6 - digits)
-    spec coarse = Int(10).power(6 - digits)
-    prove rounded_size(size, coarse, rounding)
-      == if rounding is :up and size != 0 { coarse } else { 0 }
-  }
+  if digits < -14 { power_grows_with_exponent(10, 20, 6 - digits) }
 }
 
 proof fn size_is_rounded(size: Int, step: Int, steps: Int, rounding: Round) {
   require size >= 0, step >= 1
   require is_count_of_steps(steps, size, step, rounding)
   claim rounded_size(size, step, rounding) == steps * step
-
-  prove size == size / step * step + size % step
-  prove size / step <= steps <= size / step + 1
-  prove rounded_size(size, step, rounding) == steps * step by { cases steps == size / step }
 }
