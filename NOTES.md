@@ -1,6 +1,9 @@
 # Notes
 
 ## Open questions
+- **Can the administrators tell us where each table begins and ends?** Rule 3 asks for every hand
+  edit to be listed, but a sheet doesn't show how far a formula was filled. Today we guess, and
+  README.md has the edits that the guess misses. They're kept, but not listed.
 - **How many decimal places does the plan's sheet keep?** SPEC.md says only "fixed-point". We keep
   six, and round each product, quotient and power once, with halves going away from zero. So
   `1/3*3` is 0.999999, and a sheet that never rounds can differ slightly from a spreadsheet that
@@ -22,8 +25,12 @@
 ## Other rules
 - A sheet is refused for a formula that can't be read, a number that doesn't fit exactly, a cell
   beyond XFD1048576, a formula of more than 4,096 parts, or a circular reference, even in a branch
-  of `IF` that isn't taken.
-- A result that's too large is `#NUM!`, and so is a power whose exponent is beyond ±36,600.
+  of `IF` that isn't taken. A percentage has to fit before it's divided by 100, too. Broken CSV, and
+  text that isn't UTF-8, are refused with their line, since their cells can't be read.
+- A result that's too large is `#NUM!`, and so is a power whose exponent is beyond ±36,600. `0^0` is 1.
+  `ROUND` drops any fraction from its count of digits.
+- Where errors meet, the leftmost wins. But an operator works out both of its sides before it objects
+  to text, so `"a"+1/0` is `#DIV/0!`.
 - A blank is 0 in arithmetic, and text is `#VALUE!`. Functions that take ranges leave out both.
   Comparisons give 1 or 0, ignore case, and put numbers before text.
 - An amount such as `£42,000` is text. The program begins with a warning for each such cell, and for

@@ -1,8 +1,9 @@
 # unsheet
 
 Turns a sheet of copied formulas, such as a pension projection, into a short program. Each run of
-copies becomes a loop named from its heading, the loops go in dependency order, and each cell that
-was edited by hand is kept and listed beside the loop that it interrupts.
+copies becomes a loop named from its heading, and the loops go in dependency order. Each cell that
+was edited by hand is kept. It's listed beside the loop that it interrupts, apart from
+[the edits that can't be told from the layout](#edits-that-arent-listed).
 
     stet release -o out/unsheet
 
@@ -46,21 +47,72 @@ formulas are a sheet's, with names for references, and `//` starts a comment.
 | `salary[row] = … for 9 to 46` | a line of a loop. With `for`, it runs on only those turns. |
 | `except salary[19] = …` | replaces the line above for one cell, which may be set to `blank` |
 
+## Edits that aren't listed
+A sheet doesn't record how far a formula was filled, so where a loop begins and ends is a guess.
+A cell that's left out of a loop keeps its contents, as a statement of its own, but it has no
+`except` line and no comment. **A cleared cell that's left out leaves no trace at all.** So compare
+each loop's first and last rows with the table's, and look at any column that has two loops.
+
+These aren't listed at the start or the end of a loop. For a loop that goes across, swap "row" and
+"column".
+- A change to a starting value or a total, or an edit that looks like one: a formula that reads both
+  ends of the loop, or a blank or a stray number in a row that begins with a label such as "Total".
+- A run of edits that's as long as the copies that remain.
+- Two or more cleared cells together. Likewise two or more texts, unless the column beside them is
+  filled that far with one formula. After a single cleared cell, any edit that's farther out.
+- A cleared cell or text at the very top of a column, or beside a starting value, or where nothing
+  shows that the table goes on. For a sum along the row, only a filled formula beside it shows that.
+- Another formula, or two or more numbers, where the loop's inputs are blank. Any edit where they're
+  headings, or text that the loop doesn't usually read.
+
+These split a loop in two, and aren't listed.
+- A row that's left with only blanks and text, as when a cell is cleared in a table of one column.
+- Three or more copies of another formula, if they outnumber the loop's copies on one side. A
+  comment says where the formula changes.
+- A formula that's dragged across more cells than the loop has copies. It gets a loop of its own.
+- So many edits that the copies are scattered among them. A single copy makes no loop.
+
+The guess can also err the other way, and list data, or a typed total with no label, as an exception.
+
 ## How far to trust it
 **Proved**
-- A region's exceptions are exactly its cells that aren't copies of its formula, and each keeps its
-  own contents.
+- Adding and subtracting are exact. A product, a quotient, a power, a `SUM` or an `AVERAGE` is the
+  exact answer rounded once to six places, with a half going away from zero. `ROUND`, `ROUNDUP` and
+  `ROUNDDOWN` give the right figure for any count of digits, and the comparisons are right. These
+  give an error only if the answer is too large, there's a division by zero, or an exponent is
+  fractional or beyond ±36,600. This is about operands that are numbers: fetching them, and what
+  happens to blanks, text and errors, is only tested.
+- A numeral, with or without `%`, is read exactly or refused. Finding where it begins and ends, and
+  its sign, is only tested.
+- A range takes in the filled cells of its rectangle, and no others. That each counts once is only
+  tested.
 - When a reference is copied, a fixed row or column stays put, and a relative one moves with it.
-- Adding or subtracting two numbers is exact, and their product is within half a millionth. These
-  give no answer only when it's too large.
-- A command prints its result only after it has worked all of it out without being refused.
+- A region's exceptions are exactly its cells that aren't copies of its formula, and each keeps its
+  own contents. This says nothing of where the regions are.
+- A command prints its result only after it has worked all of it out without being refused. If it
+  then exits with 0, it has printed exactly that result.
 
-**Checked on every translation.** The program's text is read back and run before it's printed. Every
-cell must get the sheet's value by the sheet's formula, no cell may be used before it's set, only
-true copies may share a loop's formula, and each region's exceptions must be listed. If not, the
-command stops with exit code 101 and prints no program.
+**Checked on every translation.** The program's text is read back and run before it's printed. If any
+of these fails, the command stops with exit code 101 and prints no program.
+- Every cell gets the sheet's value by the sheet's formula, and none is used before it's set.
+- Only true copies share a loop's formula, and each region's exceptions are listed.
+- Whatever regions were found, two copies side by side aren't both left out of the loops. Nor is a
+  single odd cell between two copies, unless its row has only blanks and text, or one of those
+  copies is itself an exception or belongs to a loop that crosses. Longer gaps, and a loop's ends,
+  aren't checked in this way.
+- Each exception's comment names its cell, and has the figures that the printed program gives. "The
+  loop would give" is the loop's formula in that one cell, with all other cells as they are now, so
+  it includes the effect of any earlier exception.
 
-**Only tested:** reading formulas; what each operator and function does with a cell's value,
-including division, powers and rounding; the names and comments; and where regions begin and end,
-which is a guess (see NOTES.md). The sheet and the program share one evaluator, so the check above
-can't find a mistake in that.
+The check reads, calculates and prints values with the same code as the translation, so it can't
+find a mistake in that code.
+
+**Only tested**
+- Reading formulas (precedence, `$` and ranges), the minus sign, the other functions, blanks, text,
+  errors, circular references and the printing of values. Drawn sheets are compared with a small
+  spreadsheet in src/model.tests, which shares no code with the program. It follows the same notes,
+  and nothing has been compared with a real spreadsheet.
+- Where regions begin and end. Drawn tables, going down and across, have cells typed over, cleared,
+  turned to text, changed, stripped of a `$` or dragged over. Just those cells have to be listed,
+  with the figures that the small spreadsheet gives when the formula is put back.
+- The names, the other comments and the words of a refusal.

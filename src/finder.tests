@@ -114,3 +114,14 @@ test "a heading, a total or a column that stops isn't an edit at the end" {
   expect found("Year,Age,Pay,Tax\n1,60,5,1\n2,61,5,1\nTotal,,=SUM(C2:C3),=SUM(D2:D3)") == "C4:D4"
   expect found("Pot,Interest\n100,\n=A2+B2+5,=A3*0.05\n=A3+B3+5,=A4*0.05") == "A3:A4 B3:B4"
 }
+
+// README.md lists these. Each cell is still kept, which the check on every translation shows.
+test "where the listing of hand edits stops" {
+  expect found("1\n=A1+1\n=A2+1\n{each("", "Retired")}\n=A4+1\n=A5+1") == "A2:A3 A5:A6"
+  expect found("1\n=A1+1\n=A2+1\nRetired") == "A2:A3"
+  expect found_in_column(each(" ppp", "xppp")) == "B2:B4"
+  expect found_between("Pay,Paid", ",=A6*0.09") == "B2:B5"
+  expect found_between("Pay,Paid", "100,\n100,7") == "B2:B6!B6"
+  expect found("Pay,Tax,All\n1,1,=SUM(A2:B2)\n1,1,=SUM(A3:B3)\n1,1,") == "C2:C3"
+  expect found("=$Z$1\n=$Z$1\n=$Z$2,=$Z$2,=$Z$2,=$Z$2,=$Z$2\n=$Z$1\n=$Z$1") == "A1:A2 A3:E3 A4:A5"
+}
