@@ -125,3 +125,11 @@ test "where the listing of hand edits stops" {
   expect found("Pay,Tax,All\n1,1,=SUM(A2:B2)\n1,1,=SUM(A3:B3)\n1,1,") == "C2:C3"
   expect found("=$Z$1\n=$Z$1\n=$Z$2,=$Z$2,=$Z$2,=$Z$2,=$Z$2\n=$Z$1\n=$Z$1") == "A1:A2 A3:E3 A4:A5"
 }
+
+test "a cell that's cleared or turned to text is listed when the years beside it are text" {
+  odd = each("", "Retired")
+  expect found(
+    "Year,Pot\n27/28,100\n28/29,=B2*2\n29/30,=B3*2\n30/31,{odd}\n31/32,=B5*2\n32/33,=B6*2"
+  ) == "B3:B7!B5"
+  expect found("Year,Pot\n27/28,100\n28/29,{odd}\n29/30,=B3*2\n30/31,=B4*2") == "B3:B5!B3"
+}
