@@ -42,14 +42,19 @@ fn draw_rule(edit rng: Rng, column: Int) -> (Term, Bool) {
   (:operation("-", rule, amount(column)), needs_start)
 }
 
-// Two rates, headings, a column of data, some filled columns and perhaps a row of totals.
-fn draw_table(edit rng: Rng) -> Table {
+fn rates() -> Cells {
   var cells = Cells()
   for row in 1..=2 {
     cells[Spot { row, column: 1 }] = label("Rate {row}")
     cells[Spot { row, column: 2 }] = :constant(:amount(row * 35_000))
   }
 
+  cells
+}
+
+// Two rates, headings, a column of data, some filled columns and perhaps a row of totals.
+fn draw_table(edit rng: Rng) -> Table {
+  var cells = rates()
   (last_row, last_column) = (first_row + rng.between(7, 14), rng.between(2, 5))
   has_totals = rng.below(2) == 0
   cells[Spot { row: first_row - 1, column: 1 }] = label("Pay")
@@ -218,4 +223,37 @@ test "a hand edit in a loop's first or last row is listed" (
   if is_by_start and change is :cleared | :text { return }
 
   expect_listed(edit rng, made.cells, made.edited([(Spot { row, column }, change)]))
+}
+
+// A running value with no other figure beside it. It reads the cell that's `step` rows away.
+fn draw_lone_column(edit rng: Rng, step: Int) -> Table {
+  var cells = rates()
+  last_row = first_row + rng.between(8, 14)
+  has_years = rng.below(2) == 0
+  cells[Spot { row: first_row - 1, column: 2 }] = label("Fund 2")
+  for row in first_row..=last_row {
+    if has_years { cells[Spot { row, column: 1 }] = label("Year {row}") }
+    cells[Spot { row, column: 2 }] = if first_row <= row + step <= last_row {
+      :operation("*", :mark(mark(row + step, 2)), :mark(mark(1, 2, is_fixed: true)))
+    } else {
+      amount(1000)
+    }
+  }
+
+  Table { cells, last_row, last_column: 2 }
+}
+
+test "a hand edit that a running value reads is listed, with no other figure in its row" (
+  seed: u64,
+  change: Edit,
+  is_backward: Bool,
+) {
+  var rng = random.new(seed)
+  made = draw_lone_column(edit rng, if is_backward { 1 } else { -1 })
+  row = rng.between(first_row + 1, made.last_row - 1)
+  expect_listed(edit rng, made.cells, made.edited([(Spot { row, column: 2 }, change)]))
+
+  upper = rng.between(first_row + 2, made.last_row - 3)
+  pair = [upper, upper + 1].map(each => (Spot { row: each, column: 2 }, change))
+  expect_listed(edit rng, made.cells, made.edited(pair))
 }
