@@ -42,12 +42,15 @@
 - Whatever lies between copies is an exception. But a region is split at a row (or, going across, a
   column) with only labels and blanks, where its copies are too scattered, and where another formula
   has at least three copies and more than the region has on that side.
+- A row of labels and blanks doesn't split a region if the cells between the copies are all blank or
+  all text, and the formula would find its inputs in other rows.
 - A cell just past a region's end is an exception if the formula would make sense there. Starting
   values, totals, three copies of another formula, and a run as long as the region aren't. They're
   written as statements of their own.
-- One blank or one text just past the end is an exception if the table goes on beside it, and so is
-  one number whose input is blank. Neither is if it's the first cell in its column, or if its row
-  begins with a label, such as "Total", and the region's end row doesn't.
+- One blank or one text just past the end is an exception if the table goes on beside it, or if it
+  cuts a running value off from its starting value. So is one number whose input is blank. Neither
+  is if it's the first cell in its column, or if its row begins with a label, such as "Total", and
+  the region's end row doesn't.
 - Where one region directly follows another, a comment says that the formula changes there.
 - Regions that feed each other share a loop. If no single loop can run a region, it's written as
   several, each with its own exceptions.

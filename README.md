@@ -61,12 +61,14 @@ These aren't listed at the start or the end of a loop. For a loop that goes acro
 - Two or more cleared cells together. Likewise two or more texts, unless the column beside them is
   filled that far with one formula. After a single cleared cell, any edit that's farther out.
 - A cleared cell or text at the very top of a column, or beside a starting value, or where nothing
-  shows that the table goes on. For a sum along the row, only a filled formula beside it shows that.
+  shows that the table goes on. Years that are typed as text don't show that, and for a sum along
+  the row, only a filled formula beside it does.
 - Another formula, or two or more numbers, where the loop's inputs are blank. Any edit where they're
   headings, or text that the loop doesn't usually read.
 
 These split a loop in two, and aren't listed.
-- A row that's left with only blanks and text, as when a cell is cleared in a table of one column.
+- A row that's left with only blanks and text, if the loop reads its own row or only fixed cells, or
+  if another kind of edit is next to it. That looks like the start of a second table.
 - Three or more copies of another formula, if they outnumber the loop's copies on one side. A
   comment says where the formula changes.
 - A formula that's dragged across more cells than the loop has copies. It gets a loop of its own.

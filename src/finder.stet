@@ -56,7 +56,7 @@ fn main_axis(copies: [Address]) -> Axis {
 fn Finder.add_regions(edit self, pattern: Formula, copies: [Address], axis: Axis) {
   free = copies.filter(cell => not @taken.has(cell))
   for _, in_line in free.group_by(cell => cell.line(axis)) {
-    for core in @strips_through(in_line, axis) {
+    for core in @strips_through(pattern, in_line, axis) {
       strip = Strip {
         ..core,
         first: core.first - @edits_beyond(core, pattern, -1),
@@ -70,16 +70,16 @@ fn Finder.add_regions(edit self, pattern: Formula, copies: [Address], axis: Axis
 }
 
 // Splits the copies in one line until each part looks as if it was filled in one go.
-fn Finder.strips_through(self, copies: [Address], axis: Axis) -> List<Strip> {
+fn Finder.strips_through(self, pattern: Formula, copies: [Address], axis: Axis) -> List<Strip> {
   if copies.size < 2 { return [] }
 
-  cut = @split_point(copies, axis) else return [Strip.spanning(axis, copies)]
-  @strips_through(copies[..cut], axis) + @strips_through(copies[cut..], axis)
+  cut = @split_point(pattern, copies, axis) else return [Strip.spanning(axis, copies)]
+  @strips_through(pattern, copies[..cut], axis) + @strips_through(pattern, copies[cut..], axis)
 }
 
 // The index of the first copy after the split. Ties go to the middle, to keep the recursion
 // shallow.
-fn Finder.split_point(self, copies: [Address], axis: Axis) -> Int? {
+fn Finder.split_point(self, pattern: Formula, copies: [Address], axis: Axis) -> Int? {
   gaps = List.filled_by(copies.size - 1, at => Gap {
     span: Strip.spanning(axis, copies[at..at + 2]),
     copies_before: at + 1,
@@ -90,7 +90,7 @@ fn Finder.split_point(self, copies: [Address], axis: Axis) -> Int? {
     return gaps.max_by(gap => (gap.span.length(), gap.shorter_side))?.copies_before
   }
 
-  walls = gaps.filter(gap => @is_wall(gap))
+  walls = gaps.filter(gap => @is_wall(gap, pattern))
   walls.max_by(gap => gap.shorter_side)?.copies_before
 }
 
@@ -110,13 +110,25 @@ fn Finder.are_scattered(self, copies: [Address], gaps: [Gap], axis: Axis) -> Boo
 }
 
 // Whether the gap holds another region, the end of a table or a change of rule.
-fn Finder.is_wall(self, gap: Gap) -> Bool {
+fn Finder.is_wall(self, gap: Gap, pattern: Formula) -> Bool {
   cells = gap.span.cells()
   inside = cells[1..cells.size - 1]
-  if inside.any(cell => @taken.has(cell) or @source.is_divider(cell, gap.span.axis)) { return true }
+  if inside.any(cell => @taken.has(cell)) or @ends_table(inside, gap.span, pattern) { return true }
 
   rivals = inside.filter(cell => @source.kind(cell) is :formula).group_by(cell => @source.at(cell))
   rivals.any((_, rival) => rival.size >= rule_change_copies and rival.size > gap.shorter_side)
+}
+
+// A row with no figures ends a table, unless edits took its only figure. Then the formula would
+// still make sense there, and there's no next table with a blank before its heading, or a start.
+fn Finder.ends_table(self, inside: [Address], span: Strip, pattern: Formula) -> Bool {
+  dividers = inside.filter(cell => @source.is_divider(cell, span.axis))
+  if dividers.is_empty() { return false }
+
+  are_edits = inside.all(cell => @source.kind(cell) == @source.kind(dividers[0]))
+    and pattern.references().any(reference => reference.index(span.axis) is :relative(_))
+    and [dividers[0], dividers[dividers.size - 1]].any(cell => @would_fit(pattern, cell, span))
+  not are_edits
 }
 
 // Counts the cells past one end of the copies that look like copies edited by hand. They have to
@@ -184,15 +196,25 @@ fn Finder.doubtful_end(self, core: Strip, pattern: Formula, step: Int) -> Addres
   if is_run { none } else { cell }
 }
 
-// A blank or text looks edited where the table goes on, and a number where its input is missing.
+// A blank or text looks edited where the table or its running value goes on, and a number where its
+// input is missing.
 fn Finder.looks_edited(self, cell: Address, edge: Address, core: Strip, pattern: Formula) -> Bool {
   match @source.kind(cell) {
     :formula => false
-    :blank | :label =>
-      @table_goes_on(cell, edge, core.axis, pattern) and @would_fit(pattern, cell, core)
+    :blank | :label => (@table_goes_on(cell, edge, core.axis, pattern)
+        or @cuts_off_start(cell, edge, pattern))
+      and @would_fit(pattern, cell, core)
     :constant => level_inputs(pattern, core.axis).any(input => @is_missing(input, cell))
       and @would_fit(pattern, cell, core, may_lack_input: true)
   }
+}
+
+// Whether the cell lies between a running value and the figure that it would start from.
+fn Finder.cuts_off_start(self, cell: Address, edge: Address, pattern: Formula) -> Bool {
+  pattern.references().any(reference => {
+    start = reference.resolve(cell) else return false
+    reference.resolve(edge) == cell and @source.kind(start) is :constant | :formula
+  })
 }
 
 fn Finder.is_missing(self, input: Reference, cell: Address) -> Bool {

@@ -117,7 +117,8 @@ test "a heading, a total or a column that stops isn't an edit at the end" {
 
 // README.md lists these. Each cell is still kept, which the check on every translation shows.
 test "where the listing of hand edits stops" {
-  expect found("1\n=A1+1\n=A2+1\n{each("", "Retired")}\n=A4+1\n=A5+1") == "A2:A3 A5:A6"
+  expect found("1\n=A1+1\n=A2+1\n{each("", "Retired")}\n7\n=A5+1\n=A6+1") == "A2:A3 A6:A7"
+  expect found("1,1\n1,=B1+A2\n1,=B2+A3\n\n1,=B4+A5\n1,=B5+A6") == "B2:B3 B5:B6"
   expect found("1\n=A1+1\n=A2+1\nRetired") == "A2:A3"
   expect found_in_column(each(" ppp", "xppp")) == "B2:B4"
   expect found_between("Pay,Paid", ",=A6*0.09") == "B2:B5"
@@ -132,4 +133,11 @@ test "a cell that's cleared or turned to text is listed when the years beside it
     "Year,Pot\n27/28,100\n28/29,=B2*2\n29/30,=B3*2\n30/31,{odd}\n31/32,=B5*2\n32/33,=B6*2"
   ) == "B3:B7!B5"
   expect found("Year,Pot\n27/28,100\n28/29,{odd}\n29/30,=B3*2\n30/31,=B4*2") == "B3:B5!B3"
+  expect found("1\n=A1+1\n=A2+1\n{odd}\n=A4+1\n=A5+1") == "A2:A6!A4"
+}
+
+test "tables of one column that share a formula stay apart" {
+  expect found("1\n=A1+1\n=A2+1\n\nPot\n1\n=A6+1\n=A7+1") == "A2:A3 A7:A8"
+  expect found("Pot\n=SUM(A1)\n=SUM(A2)\n\nPot\n=SUM(A5)\n=SUM(A6)") == "A2:A3 A6:A7"
+  expect found("=$Z$1\n=$Z$1\nPot\n=$Z$1\n=$Z$1") == "A1:A2 A4:A5"
 }
