@@ -141,3 +141,8 @@ test "tables of one column that share a formula stay apart" {
   expect found("Pot\n=SUM(A1)\n=SUM(A2)\n\nPot\n=SUM(A5)\n=SUM(A6)") == "A2:A3 A6:A7"
   expect found("=$Z$1\n=$Z$1\nPot\n=$Z$1\n=$Z$1") == "A1:A2 A4:A5"
 }
+
+test "an edit in the last row is listed when the loop reads a running sum of its own cells" {
+  rows = "Interest,Pot\n9,=SUM(A$2:A2)\n=B2/9,=SUM(A$2:A3)\n=B3/9,=SUM(A$2:A4)\n=B4/9,=SUM(A$2:A5)"
+  expect found("{rows}\n7,=SUM(A$2:A6)") == "B2:B6 A3:A6!A6"
+}
