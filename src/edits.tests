@@ -257,3 +257,36 @@ test "a hand edit that a running value reads is listed, with no other figure in 
   pair = [upper, upper + 1].map(each => (Spot { row: each, column: 2 }, change))
   expect_listed(edit rng, made.cells, made.edited(pair))
 }
+
+// Interest is paid on a pot, which is the sum of the interest so far. Either of the two may be the
+// one that looks back to the row that's `step` away.
+fn draw_summed_pot(edit rng: Rng, step: Int) -> Table {
+  var cells = rates()
+  last_row = first_row + rng.between(7, 14)
+  start = if step < 0 { first_row } else { last_row }
+  lag = step * rng.below(2)
+  for row in first_row..=last_row {
+    cells[Spot { row, column: 2 }] =
+      :operation("*", :mark(mark(row + lag, 3)), :mark(mark(1, 2, is_fixed: true)))
+    cells[Spot { row, column: 3 }] =
+      :function("SUM", [:range(mark(start, 2, is_fixed: true), mark(row + step - lag, 2))])
+  }
+
+  for column in 2..=3 {
+    cells[Spot { row: first_row - 1, column }] = label("Fund {column}")
+  }
+
+  cells[Spot { row: start, column: if lag == 0 { 3 } else { 2 } }] = amount(1000)
+  Table { cells, last_row, last_column: 3 }
+}
+
+test "a hand edit on the last turn of a loop that feeds on its own sum is listed" (
+  seed: u64,
+  change: Edit,
+  is_backward: Bool,
+) {
+  var rng = random.new(seed)
+  made = draw_summed_pot(edit rng, if is_backward { 1 } else { -1 })
+  spot = Spot { row: if is_backward { first_row } else { made.last_row }, column: 2 }
+  expect_listed(edit rng, made.cells, made.edited([(spot, change)]))
+}
