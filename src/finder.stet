@@ -289,7 +289,13 @@ fn Finder.would_fit(
   })
 }
 
-// A heading is no input. Other text, or a blank, is one only if a real copy reads the like.
+fn is_farther_out(target: Address, cell: Address, core: Strip) -> Bool {
+  (there, here) = (target.position(core.axis), cell.position(core.axis))
+  if here < core.first { there < here } else { there > here }
+}
+
+// A heading is no input, and nor is a total beyond the table, though a running sum inside it is.
+// Other text, or a blank, is one only if a real copy reads the like.
 fn Finder.finds_input(self, reference: Reference, cell: Address, core: Strip) -> Bool {
   if reference.index(core.axis) is :fixed(_) { return true }
 
@@ -297,7 +303,9 @@ fn Finder.finds_input(self, reference: Reference, cell: Address, core: Strip) ->
   if @source.is_divider(target, core.axis) { return false }
 
   kind = @source.kind(target)
-  if kind is :constant | :formula { return not @is_total(target, core) }
+  if kind is :constant | :formula {
+    return not (is_farther_out(target, cell, core) and @is_total(target, core))
+  }
 
   core.cells()
     .any(member => reference.resolve(member) is some(usual) and @source.kind(usual) == kind)
