@@ -27,3 +27,13 @@ test "each table has its own headings" {
 
 expect named("Status,Due\nActive,=A2=1\nRetired,=A3=1\nActive,=A4=1") == "status due"
 expect named("Rate,,5%,7\n\nFee,Ages\n2,60\n,65") == "rate fee"
+
+test "text inside a table doesn't take the place of its heading" {
+  expect named("Pay,Growth\n100,n/a\n110,=A3/A2\n120,=A4/A3") == "pay growth"
+  expect named("Status,Pay\nActive,100\nActive,=B2*(A3=1)\nRetired,=B3*(A4=1)") == "status pay"
+  expect named("Pot\n1\n=A2+1\nRetired\n=A4+1\n=A5+1") == "pot"
+}
+
+test "a heading that its loop reads still names it, with a rate in the same row" {
+  expect named("Pot,,Rate,3%\n=SUM(A1)+1\n=SUM(A2)+1") == "pot rate"
+}
