@@ -290,3 +290,34 @@ test "a hand edit on the last turn of a loop that feeds on its own sum is listed
   spot = Spot { row: if is_backward { first_row } else { made.last_row }, column: 2 }
   expect_listed(edit rng, made.cells, made.edited([(spot, change)]))
 }
+
+test "every column is named from its heading, whatever text is in the table" (
+  seed: u64,
+  is_turned: Bool,
+  has_rate_beside: Bool,
+) {
+  var rng = random.new(seed)
+  made = draw_table(edit rng)
+  var cells = copy made.cells
+  if has_rate_beside {
+    cells[Spot { row: first_row - 1, column: made.last_column + 2 }] = amount(3)
+  }
+
+  // Each row keeps a figure, since a row of nothing but text is a row of headings.
+  for row in first_row..=made.last_row {
+    kept = rng.between(1, made.last_column)
+    for column in 1..=made.last_column {
+      if column != kept and rng.below(3) == 0 { cells[Spot { row, column }] = label("Retired") }
+    }
+  }
+
+  if is_turned { cells = turned_cells(cells) }
+  keyword = if is_turned { "row " } else { "column " }
+  expected = List.filled_by(made.last_column, index => {
+    name = if index == 0 { "pay" } else { "fund_{index + 1}" }
+    "{keyword}{name} @ {Char((if is_turned { "12345" } else { "ABCDE" })[index])}"
+  })
+
+  lines = translate.translate(Sheet.parse(drawn.typed_sheet(edit rng, cells))).lines()
+  expect lines.filter(line => line.starts_with(keyword) and not expected.has(line)) == []
+}
