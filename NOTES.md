@@ -56,4 +56,6 @@
   several, each with its own exceptions.
 - A name comes from the nearest label above a column, or to the left of a row or a lone cell. With
   none, it's `column_b`, `row_7` or the cell's address. A name that's taken gets `_2`, `_3` and so on.
+- Text gives a column no name if it's an exception, or if it and a figure in its row are under the
+  same run of headings.
 - Printed values have no trailing zeros, and each row ends at its last filled cell.

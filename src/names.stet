@@ -23,7 +23,7 @@ pub fn Names.new(source: Sheet, regions: [Region]) -> Names {
   }
 
   var names = Names {}
-  names.name_series(source, strips.keys())
+  names.name_series(source, regions, strips.keys())
   names.name_lone_cells(source)
   names
 }
@@ -58,8 +58,8 @@ pub fn Names.place(self, cell: Address) -> Text {
   "{series.name}[{series.axis.position_text(cell.position(series.axis))}]"
 }
 
-fn Names.name_series(edit self, source: Sheet, strips: [Strip]) {
-  headings = find_headings(source, strips)
+fn Names.name_series(edit self, source: Sheet, regions: [Region], strips: [Strip]) {
+  headings = find_headings(source, regions, strips)
   var known = Map<(Axis, Position, Address?), Series>()
   for strip in strips {
     Strip { axis, line, .. } = strip
@@ -80,20 +80,62 @@ fn Names.name_series(edit self, source: Sheet, strips: [Strip]) {
   }
 }
 
-// The labels in each line, apart from those that a loop passes over as data.
-fn find_headings(source: Sheet, strips: [Strip]) -> Map<(Axis, Position), List<Address>> {
-  passed = Set.of(strips.flat_map(strip => strip.cells().map(cell => (strip.axis, cell))))
+// The labels in each line, apart from hand edits, a table's entries and what a loop reads as data.
+fn find_headings(
+  source: Sheet,
+  regions: [Region],
+  strips: [Strip],
+) -> Map<(Axis, Position), List<Address>> {
   var headings = Map<(Axis, Position), List<Address>>()
-  for cell, _ in source.cells {
-    if name_from(source, cell) is none { continue }
-    for axis in Axis.all {
-      if source.is_divider(cell, axis) or not passed.has((axis, cell)) {
+  for axis in Axis.all {
+    filled = cells_along(axis, regions.map(found => found.strip))
+    passed = cells_along(axis, strips)
+    for cell in labels_outside_tables(source, axis) {
+      tops_region = cell.moved(axis, 1) is some(next) and filled.has(next)
+      is_data = passed.has(cell) and not source.is_divider(cell, axis) and not tops_region
+      if not filled.has(cell) and not is_data {
         headings.get_or_insert((axis, cell.line(axis)), []).push(cell)
       }
     }
   }
 
   headings
+}
+
+fn cells_along(axis: Axis, strips: [Strip]) -> Set<Address> {
+  Set.of(strips.filter(strip => strip.axis == axis).flat_map(strip => strip.cells()))
+}
+
+// The labels that could give a name, from the top down. One is left out if it and a figure in its
+// row are under the same run of headings, as "n/a" may be. Going across, swap rows and columns.
+fn labels_outside_tables(source: Sheet, axis: Axis) -> List<Address> {
+  cells = source.cells.keys().sorted_by(cell => cell.position(axis))
+  var labels = List<Address>()
+  var table_by_line = Map<Position, Address>()  // A table is known by its first heading.
+  for row in cells.chunks_by(cell => cell.position(axis)) {
+    figures = row.filter(cell => source.kind(cell) is not :label)
+    tables = Set.of(figures.filter_map(cell => table_by_line.get(cell.line(axis))))
+    var first_heading = row[0]
+    for cell in row.filter(each => source.kind(each) is :label) {
+      if not (cell.moved(axis.other(), -1) is some(before) and source.kind(before) is :label) {
+        first_heading = cell
+      }
+
+      is_entry = table_by_line.get(cell.line(axis)) is some(own) and tables.has(own)
+      if is_entry or name_from(source, cell) is none { continue }
+
+      labels.push(cell)
+      table_by_line[cell.line(axis)] = first_heading
+    }
+
+    if not tables.is_empty()
+        and row[0].moved(axis, 1) is some(below)
+        and source.is_divider(below, axis) {
+      table_by_line = Map()
+    }
+  }
+
+  labels
 }
 
 // A lone cell is named for the label before it in its row, or else for one just above it.

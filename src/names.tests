@@ -37,3 +37,9 @@ test "text inside a table doesn't take the place of its heading" {
 test "a heading that its loop reads still names it, with a rate in the same row" {
   expect named("Pot,,Rate,3%\n=SUM(A1)+1\n=SUM(A2)+1") == "pot rate"
 }
+
+test "a heading beside a number isn't an entry of the table above" {
+  above = each("Plan", "Rate,3%", "Item,Value\n5,3%\n")
+  row = above.count("\n") + 3
+  expect named("{above}\nPay,2027\n1,=A{row}\n2,=A{row + 1}").words().has("pay")
+}
