@@ -83,3 +83,9 @@ test "warnings name where a fault begins, and amounts that are text" {
 test "reading another table in the same column isn't a running value" {
   expect comments("1\n2\n\n=A1*2\n=A2*2") == ""
 }
+
+test "an amount with a typeset minus, or in rupees, has a warning" {
+  amount = each("−500", "₹42000")
+  expect comments("{amount}\n10\n=SUM(A1:A2)")
+    == "Warning: A1 holds \"{amount}\", which is text and not a number"
+}
