@@ -89,3 +89,13 @@ test "an amount with a typeset minus, or in rupees, has a warning" {
   expect comments("{amount}\n10\n=SUM(A1:A2)")
     == "Warning: A1 holds \"{amount}\", which is text and not a number"
 }
+
+test "however an amount is written, a sum either counts it or has a warning" {
+  sign = each("", "+", "-", "−", "–")
+  figure = "42{each("", ",", " ", "\u{202f}", "'", "’")}000"
+  (before, after) =
+    each(("", ""), ("£", ""), ("₹", ""), ("US$", ""), ("CHF ", ""), ("", " zł"), ("", " p.a."))
+  text = "\"{sign}{before}{figure}{after}\"\n=SUM(A1:B1)"
+  is_counted = Sheet.parse(text).value(Address { row: 2, column: 1 }) != :number(0)
+  expect comments(text).starts_with("Warning: A1 holds") != is_counted
+}
