@@ -34,7 +34,8 @@
 - A blank is 0 in arithmetic, and text is `#VALUE!`. Functions that take ranges leave out both.
   Comparisons give 1 or 0, ignore case, and put numbers before text.
 - An amount such as `£42,000` is text. The program begins with a warning for each such cell, and for
-  each cell where an error begins.
+  each cell where an error begins. Other text that has a digit or starts with `#`, such as `CHF 42`
+  or `#NAME?`, gets a warning only if it's in a range.
 - Case, spaces and needless parentheses don't make formulas differ. `=5` is the same as a typed 5.
 - A region is two or more copies in one column or one row. A block of copies makes a region for each
   column, or for each row if it's wider than it's tall. Where two formulas compete for a cell, the

@@ -1,5 +1,6 @@
 // What a program's comments point out to its reader. Each remark is one line.
 import printf
+import unicode
 import ./evaluate
 import ./grid { Address, Strip }
 import ./names
@@ -20,12 +21,13 @@ pub fn summary(source: Sheet, regions: [Region]) -> Text {
 
 // The cells where a fault begins, and amounts that a sum would pass over because they're text.
 pub fn warnings(source: Sheet) -> List<Text> {
+  amounts = amounts_as_text(source)
   var found = List<Text>()
-  for cell, written in source.cells {
+  for cell, _ in source.cells {
     shown = source.value(cell)
     if shown is :fault(fault) and source.sources(cell).all(other => source.value(other) != shown) {
       found.push("Warning: {cell} gives {fault.code}")
-    } else if written is :literal(:text(text)) and looks_like_amount(text) {
+    } else if amounts.has(cell) {
       found.push("Warning: {cell} holds {quoted(shown)}, which is text and not a number")
     }
   }
@@ -33,12 +35,32 @@ pub fn warnings(source: Sheet) -> List<Text> {
   found
 }
 
-fn looks_like_amount(text: Str) -> Bool {
-  text.bytes.any(byte => byte.is_digit())
-    and text.chars.all(
-      c => c is '0'..='9' | ' ' | '\u{a0}' | ',' | '.' | '-' | '(' | ')' | '%' | '$' | '£' | '€'
-        | '¥'
-    )
+// Text with words in it may be a label such as "Year 1", so it only counts if a range takes it in.
+fn amounts_as_text(source: Sheet) -> Set<Address> {
+  var amounts = Set<Address>(), doubtful = Map<Address, Text>()
+  for cell, written in source.cells {
+    :literal(:text(text)) = written else continue
+    has_digit = text.bytes.any(byte => byte.is_digit())
+    if has_digit and text.chars.all(c => may_be_in_amount(c)) {
+      _ = amounts.add(cell)
+    } else if has_digit or text.starts_with("#") {
+      doubtful[cell] = text
+    }
+  }
+
+  for cell, written in source.cells {
+    for area in written.areas(cell) {
+      if area.top < area.bottom or area.left < area.right { amounts.extend(area.filled(doubtful)) }
+    }
+  }
+
+  amounts
+}
+
+fn may_be_in_amount(c: Char) -> Bool {
+  c is '0'..='9' | ',' | '.' | '\'' | '’' | '+' | '−' | '(' | ')' | '%'
+    or unicode.category(c) is :currency_symbol | :dash_punctuation | :space_separator | :control
+      | :format
 }
 
 pub fn on_exception(source: Sheet, found: Region, cell: Address) -> Text {
