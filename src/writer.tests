@@ -99,3 +99,7 @@ test "however an amount is written, a sum either counts it or has a warning" {
   is_counted = Sheet.parse(text).value(Address { row: 2, column: 1 }) != :number(0)
   expect comments(text).starts_with("Warning: A1 holds") != is_counted
 }
+
+test "a formula isn't said to change between two loops that both have it" {
+  expect not comments("1,=A1\n1,=A2\n1,=-A3\n1,x\n1,\n1,=A6*2\n1,=A7\n1,=A8").contains("changes")
+}
