@@ -103,3 +103,21 @@ test "however an amount is written, a sum either counts it or has a warning" {
 test "a formula isn't said to change between two loops that both have it" {
   expect not comments("1,=A1\n1,=A2\n1,=-A3\n1,x\n1,\n1,=A6*2\n1,=A7\n1,=A8").contains("changes")
 }
+
+test "a change of formula is reported just where a loop directly follows a different one" {
+  kinds = ["=$Z$3", "=$Z$4", "7", "x", ""]
+  edits = List.filled_by(each(0..=4), _ => each(kinds))
+  column: List<Str> = ["=$Z$1", "=$Z$1"]
+  last = each("=$Z$1", "=$Z$2")
+  text = (column + edits + [last, last]).map(typed => "1,{typed}\n").join("")
+
+  // Each loop's first line is "loop NAME: row FIRST to LAST".
+  loops = written(text).split_text("\nloop ").list()[1..].map(part => part.lines())
+  for at in 1..loops.size {
+    (before, after) = (loops[at - 1], loops[at])
+    ends = before[0].words().get(4)?.to_int() else panic("a loop has a last row")
+    follows = after[0].words().get(2)?.to_int() == ends + 1
+    formulas = [before, after].map(lines => lines.filter_map(line => line.cut_text("[row] = ").1))
+    expect after[1].contains("the formula changes") == (follows and formulas[0] != formulas[1])
+  }
+}
