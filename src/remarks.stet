@@ -94,14 +94,15 @@ pub fn on_running(found: Region, carried: [Strip]) -> Text? {
 
 // An edit that was then copied onward makes a new region, right after the old one.
 pub fn on_rule_changes(regions: [Region]) -> Map<Strip, Text> {
-  by_end = Map.of(regions, found => ((found.strip.axis, found.strip.end()), found.strip))
+  by_end = Map.of(regions, found => ((found.strip.axis, found.strip.end()), found))
   var changes = Map<Strip, Text>()
   for found in regions {
     strip = found.strip
     previous = strip.start().moved(strip.axis, -1) else continue
     before = by_end.get((strip.axis, previous)) else continue
-    changes[strip] =
-      "the formula changes at {strip.start()}: {before.start()}:{before.end()} has another"
+    if before.pattern == found.pattern { continue }
+
+    changes[strip] = "the formula changes at {strip.start()}: {before.strip.start()}:{before.strip.end()} has another"
   }
 
   changes
