@@ -6,8 +6,11 @@
   README.md has the edits that the guess misses. They're kept, but not listed.
 - **How many decimal places does the plan's sheet keep?** SPEC.md says only "fixed-point". We keep
   six, and round each product, quotient and power once, with halves going away from zero. So
-  `1/3*3` is 0.999999, and a sheet that never rounds can differ slightly from a spreadsheet that
-  uses floating point.
+  `1/3*3` is 0.999999, and a rate that's worked out loses its later digits. That adds up:
+  `100000*(1+5%/12)^480` is 735,959 here, and 735,841.73 in floating point.
+- **Are three like edits near a loop's end a change of rule?** Today they are, so they get a loop,
+  and a single old copy beyond them is listed as its exception. We could list the three instead.
+- **Do headings take two rows, such as "Salary" over "GBP"?** Today the lower one gives the name.
 - **Are fractional powers needed,** as in `(1+rate)^0.5`? They have no exact value, so today they
   give `#NUM!`, with a warning.
 - **Which language should the program be in?** SPEC.md doesn't say. It's in a small language of our

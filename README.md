@@ -23,7 +23,8 @@ command line or an unreadable file, and 3 if output was lost.
 
 ## Sheets
 A sheet is a UTF-8 CSV file whose first cell is A1. Export it with formulas showing, and without
-number formats. As in any CSV, a cell that has a comma needs quotes: `"=ROUND(B7,2)"`.
+number formats. As in any CSV, a cell that has a comma needs quotes: `"=ROUND(B7,2)"`. Semicolons
+and tabs don't separate cells, so check the export if the program begins with "0 formulas".
 
 | | |
 |-|-|
@@ -33,6 +34,9 @@ number formats. As in any CSV, a cell that has a comma needs quotes: `"=ROUND(B7
 | Operators | `+ - * /`, `^` with a whole exponent, and `= <> < <= > >=` |
 | Functions | `IF NOT ABS ROUND ROUNDDOWN ROUNDUP`, and `SUM AVERAGE MIN MAX AND OR`, which also take ranges such as `D7:D46` |
 | Errors | `#DIV/0! #VALUE! #NUM! #REF! #N/A` are values, and pass from cell to cell. |
+
+A long range in every row, such as `SUM(B$2:B9)`, takes four times as long for twice the rows:
+a moment for 480 months, but about 15 seconds and up to 1 GB for 14,600 days.
 
 ## Programs
 A program runs from top to bottom, and sets each cell once. You can change it and run it again. Its
@@ -70,7 +74,8 @@ These split a loop in two, and aren't listed.
 - A row that's left with only blanks and text, if the loop reads its own row or only fixed cells, or
   if another kind of edit is next to it. That looks like the start of a second table.
 - Three or more copies of another formula, if they outnumber the loop's copies on one side. A
-  comment says where the formula changes.
+  comment says where the formula changes, if the two loops meet. If just one of the old copies is
+  left on that side, it's listed as the exception, though it's the one that wasn't edited.
 - A formula that's dragged across more cells than the loop has copies. It gets a loop of its own.
 - So many edits that the copies are scattered among them. A single copy makes no loop.
 
@@ -86,11 +91,12 @@ The guess can also err the other way, and list data, or a typed total with no la
   happens to blanks, text and errors, is only tested.
 - A numeral, with or without `%`, is read exactly or refused. Finding where it begins and ends, and
   its sign, is only tested.
-- A range takes in the filled cells of its rectangle, and no others. That each counts once is only
-  tested.
+- The cells that are found for a range are the filled cells of its rectangle, and no others. That a
+  function then counts each of them once is only tested.
 - When a reference is copied, a fixed row or column stays put, and a relative one moves with it.
-- A region's exceptions are exactly its cells that aren't copies of its formula, and each keeps its
-  own contents. This says nothing of where the regions are.
+- A region is the run of cells that one formula was filled into. Its exceptions are exactly its cells
+  that aren't copies of that formula, and each keeps its own contents. This says nothing of where
+  the regions are, so it isn't proved that every hand edit is listed.
 - A command prints its result only after it has worked all of it out without being refused. If it
   then exits with 0, it has printed exactly that result.
 
@@ -117,4 +123,4 @@ find a mistake in that code.
 - Where regions begin and end. Drawn tables, going down and across, have cells typed over, cleared,
   turned to text, changed, stripped of a `$` or dragged over. Just those cells have to be listed,
   with the figures that the small spreadsheet gives when the formula is put back.
-- The names, the other comments and the words of a refusal.
+- The names, the warnings, the other comments and the words of a refusal.

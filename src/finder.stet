@@ -119,8 +119,8 @@ fn Finder.is_wall(self, gap: Gap, pattern: Formula) -> Bool {
   rivals.any((_, rival) => rival.size >= rule_change_copies and rival.size > gap.shorter_side)
 }
 
-// A row with no figures ends a table, unless edits took its only figure. Then the formula would
-// still make sense there, and there's no next table with a blank before its heading, or a start.
+// A row with no figures ends a table, unless the formula would still make sense there, and so an
+// edit took its only figure. A mix of blanks, text and numbers looks like the top of a new table.
 fn Finder.ends_table(self, inside: [Address], span: Strip, pattern: Formula) -> Bool {
   dividers = inside.filter(cell => @source.is_divider(cell, span.axis))
   if dividers.is_empty() { return false }
