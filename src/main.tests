@@ -45,3 +45,48 @@ test "a translated sheet runs to the same values" with scenarios {
       == CommandResult { exit_code: 1, stderr: "unsheet: A7: NOW isn't a known cell or function\n" }
   })
 }
+
+fn expect_values(typed: Str, shown: Str) {
+  expect run_command("values -", input: typed) == CommandResult { stdout: shown }
+  listing = run_command("translate -", input: typed).stdout
+  expect run_command("run -", input: listing) == CommandResult { stdout: shown }
+}
+
+test "pensions come out right to the penny" with scenarios {
+  with_tool(() => {
+    expect_values(
+      """
+        Pension,"=ROUND(1/60*30000*20,2)"
+        Monthly,=5%/12
+        Pot,"=ROUND(100000*(1+B2)^480,2)"
+        Death rate,0.0004567,=B4*250000
+        """,
+      "Pension,10000\nMonthly,0.004166666666666667\nPot,735841.73\nDeath rate,0.0004567,114.175\n",
+    )
+  })
+}
+
+test "numbers have eighteen places, and are below ten trillion" with scenarios {
+  largest = "9999999999999.999999999999999999"
+  with_tool(() => {
+    expect_values(
+      `Thirds,=1/3*3,=-2/3,"=ROUND(2/3,17)","=ROUNDDOWN(2/3,10)"`,
+      "Thirds,0.999999999999999999,-0.666666666666666667,0.66666666666666667,0.6666666666\n",
+    )
+    expect_values(
+      "Smallest,1E-18,=B1/2,=-B1/2,=B1/3",
+      "Smallest,0.000000000000000001,0.000000000000000001,-0.000000000000000001,0\n",
+    )
+    expect_values(
+      `Largest,` + largest + `,=B1+1E-18,=-B1-1E-18,=B1*1,=B1/B1,"=ROUND(B1,2)","=AVERAGE(B1,B1)"`,
+      "Largest,{largest},#NUM!,#NUM!,{largest},1,#NUM!,{largest}\n",
+    )
+
+    misfit = each("0.0000000000000000001", "10000000000000")
+    reason = "{misfit} is too large, or has more than eighteen decimal places"
+    expect run_command("values -", input: "Rate,{misfit}\n")
+      == CommandResult { exit_code: 1, stderr: "unsheet: B1: {reason}\n" }
+    expect run_command("run -", input: "B1 = {misfit}\n")
+      == CommandResult { exit_code: 1, stderr: "unsheet: line 1: {reason}\n" }
+  })
+}
