@@ -1,4 +1,5 @@
 // Compares the program with the model, on sheets of drawn formulas.
+import big { Integer }
 import csv
 import random { Rng }
 import ./grid { Address }
@@ -15,13 +16,19 @@ fn pick(edit rng: Rng, words: Str) -> Text {
   rng.choice(words.words().list()) else panic("it has words")
 }
 
-fn draw_amount(edit rng: Rng) -> Int {
-  size = match rng.below(24) {
-    0 => Int.max_value() - rng.below(3)
+fn draw_digits(edit rng: Rng, count: Int) -> i128 {
+  var drawn: i128 = 0
+  for _ in 0..count { drawn = drawn * 10 + rng.below(10) }
+  drawn
+}
+
+fn draw_amount(edit rng: Rng) -> i128 {
+  size: i128 = match rng.below(24) {
+    0 => model.largest - rng.below(3)
     1..=3 => rng.below(4)
     4..=9 => rng.below(6) * one
-    10..=15 => rng.below(4000) * 5000  // Half of these are ties at two places.
-    else => rng.below(Int(10).pow(rng.between(1, 12)))
+    10..=15 => rng.below(4000) * one / 200  // Half of these are ties at two places.
+    else => draw_digits(edit rng, rng.between(1, 31))
   }
 
   if rng.below(4) == 0 { -size } else { size }
@@ -62,7 +69,7 @@ fn draw_term(edit rng: Rng, home: Spot, depth: Int) -> Term {
       :operation(pick(edit rng, "= <> < <= > >="), first, draw_term(edit rng, home, depth - 1))
     5..=9 => :operation(pick(edit rng, "+ - * /"), first, draw_term(edit rng, home, depth - 1))
     10 | 11 => {
-      digits = if rng.below(8) == 0 { draw_amount(edit rng) } else { rng.between(-3, 7) * one }
+      digits = if rng.below(8) == 0 { draw_amount(edit rng) } else { rng.between(-3, 19) * one }
       :function(pick(edit rng, "ROUND ROUNDUP ROUNDDOWN"), [first, :constant(:amount(digits))])
     }
     else => draw_call(edit rng, home, depth - 1, first)
@@ -131,10 +138,10 @@ fn typed_mark(edit rng: Rng, mark: Mark) -> Text {
   "{signs[0]}{in_any_case(edit rng, letters)}{signs[1]}{mark.spot.row}"
 }
 
-fn typed_amount(edit rng: Rng, units: Int) -> Text {
+fn typed_amount(edit rng: Rng, units: i128) -> Text {
   match rng.below(6) {
-    0 => "{units}{in_any_case(edit rng, "E")}-6"
-    1 if units.abs() <= Int.max_value() / 100 => "{Shown.amount(units * 100).printed()}%"
+    0 => "{units}{in_any_case(edit rng, "E")}-18"
+    1 if units.abs() <= model.largest / 100 => "{Shown.amount(units * 100).printed()}%"
     2 if units == 0 or units == one =>
       in_any_case(edit rng, if units == 0 { "FALSE" } else { "TRUE" })
     else => Shown.amount(units).printed()
@@ -228,6 +235,31 @@ test "the sheet and its program both give the model's values" (seed: u64) {
   source = Sheet.parse(typed_sheet(edit rng, cells))
   expect sheet.to_csv(source.values) == expected
   expect sheet.to_csv(program.run(program.parse(translate.translate(source)))) == expected
+}
+
+// Whether the formula comes within a thousandth of a penny of `above / below`.
+fn is_close(formula: Str, above: Integer, below: Integer) -> Bool {
+  shown = Sheet.parse(formula).value(Address { row: 1, column: 1 }).shown()
+  truth = above.divide_to_float(below) else panic("it's an ordinary amount")
+  shown.to_float() is some(found) and (found - truth).abs() < 0.00001
+}
+
+// This knows nothing of decimal places, and works with exact fractions.
+test "rounding a rate along the way doesn't move a pension or a pot" (seed: u64) {
+  var rng = random.new(seed)
+  (pay, years, accrual) = (rng.between(1, 1_000_000), rng.between(1, 50), rng.between(30, 120))
+  expect is_close(
+    "=1/{accrual}*{pay}*{years}",
+    Integer.from_int(pay * years),
+    Integer.from_int(accrual),
+  )
+
+  (percent, months) = (rng.between(1, 12), 12 * years)
+  expect is_close(
+    "={pay}*(1+{percent}%/12)^{months}",
+    Integer.from_int(1200 + percent).pow(months).mul_int(pay),
+    Integer.from_int(1200).pow(months),
+  )
 }
 
 pub fn address(spot: Spot) -> Address { Address { row: spot.row, column: spot.column } }

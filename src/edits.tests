@@ -46,7 +46,7 @@ fn rates() -> Cells {
   var cells = Cells()
   for row in 1..=2 {
     cells[Spot { row, column: 1 }] = label("Rate {row}")
-    cells[Spot { row, column: 2 }] = :constant(:amount(row * 35_000))
+    cells[Spot { row, column: 2 }] = :constant(:amount(row * one * 35 / 1000))
   }
 
   cells

@@ -7,8 +7,8 @@ pub data Spot { row: Int, column: Int }
 
 pub data Mark { spot: Spot, is_row_fixed: Bool, is_column_fixed: Bool }
 
-// An amount counts millionths.
-pub type Shown = nothing | amount(Int) | words(Text) | error(Text)
+// An amount counts units of the eighteenth decimal place.
+pub type Shown = nothing | amount(i128) | words(Text) | error(Text)
 
 pub type Term =
   | constant(Shown)
@@ -21,7 +21,8 @@ pub type Term =
 pub type Cells = Map<Spot, Term>
 pub type Answers = Map<Spot, Shown>
 
-pub const one = 1_000_000
+pub const one: i128 = 1_000_000_000_000_000_000
+pub const largest: i128 = 10_000_000_000_000 * one - 1
 
 pub fn Term.with_marks(self, change: fn(Mark) -> Mark) -> Term {
   match self {
@@ -120,12 +121,15 @@ pub fn takes_list(name: Str) -> Bool { name is "SUM" | "AVERAGE" | "MIN" | "MAX"
 
 fn figure(shown: Shown) -> Integer {
   if shown is :words(_) { fail Failed { code: "#VALUE!" } }
-  Integer.from_int(if shown is :amount(units) { units } else { 0 })
+  Integer.from_i128(if shown is :amount(units) { units } else { 0 })
 }
 
-fn fitted(units: Integer) -> Int { units.to_int() else fail Failed { code: "#NUM!" } }
+fn fitted(units: Integer) -> i128 {
+  if units.to_i128() is some(found) and -largest <= found <= largest { return found }
+  fail Failed { code: "#NUM!" }
+}
 
-fn flag(holds: Bool) -> Int {
+fn flag(holds: Bool) -> i128 {
   if holds { one } else { 0 }
 }
 
@@ -136,13 +140,13 @@ fn quotient(above: Integer, below: Integer) -> Integer {
   doubled.quotient.mul_int(above.sign() * below.sign())
 }
 
-fn operate(symbol: Str, left: Shown, right: Shown) -> Int {
+fn operate(symbol: Str, left: Shown, right: Shown) -> i128 {
   if symbol is not "+" | "-" | "*" | "/" | "^" {
     (a, b) = (rank(left, right), rank(right, left))
     return flag(symbol.contains(if a < b { "<" } else if a > b { ">" } else { "=" }))
   }
 
-  (a, b, unit) = (figure(left), figure(right), Integer.from_int(one))
+  (a, b, unit) = (figure(left), figure(right), Integer.from_i128(one))
   fitted(match symbol {
     "+" => a.add(b)
     "-" => a.sub(b)
@@ -153,7 +157,7 @@ fn operate(symbol: Str, left: Shown, right: Shown) -> Int {
 }
 
 // The order of comparisons. A blank takes the kind of what it's compared with.
-fn rank(shown: Shown, other: Shown) -> (Bool, Int, Text) {
+fn rank(shown: Shown, other: Shown) -> (Bool, i128, Text) {
   match shown {
     :amount(units) => (false, units, "")
     :words(words) => (true, 0, words.lower_ascii())
@@ -161,21 +165,21 @@ fn rank(shown: Shown, other: Shown) -> (Bool, Int, Text) {
   }
 }
 
-fn raised(base: Integer, exponent: Int) -> Integer {
+fn raised(base: Integer, exponent: i128) -> Integer {
   if base.is_zero() and exponent < 0 { fail Failed { code: "#DIV/0!" } }
   if exponent % one != 0 or (exponent / one).abs() > 36_600 { fail Failed { code: "#NUM!" } }
 
-  var above = Integer.from_int(one), below = Integer.from_int(1)
-  for _ in 0..(exponent / one).abs() {
-    above = if exponent > 0 { above.mul(base) } else { above.mul_int(one) }
-    below = if exponent > 0 { below.mul_int(one) } else { below.mul(base) }
+  var above = Integer.from_i128(one), below = Integer.from_int(1)
+  for _ in 0..Int(exponent / one).abs() {
+    above = if exponent > 0 { above.mul(base) } else { above.mul_int(Int(one)) }
+    below = if exponent > 0 { below.mul_int(Int(one)) } else { below.mul(base) }
   }
 
   quotient(above, below)
 }
 
-fn listed(terms: [Term], answers: Answers) -> List<Int> fails Failed {
-  var amounts = List<Int>()
+fn listed(terms: [Term], answers: Answers) -> List<i128> fails Failed {
+  var amounts = List<i128>()
   for term in terms {
     if term is not :mark(_) | :range(_, _) {
       amounts.push(fitted(figure(answer(term, answers))))
@@ -191,9 +195,9 @@ fn listed(terms: [Term], answers: Answers) -> List<Int> fails Failed {
   amounts
 }
 
-fn of_list(name: Str, amounts: [Int]) -> Int {
+fn of_list(name: Str, amounts: [i128]) -> i128 {
   var total = Integer.from_int(0)
-  for units in amounts { total = total.add_int(units) }
+  for units in amounts { total = total.add(Integer.from_i128(units)) }
   if amounts.is_empty() and name is "AND" | "OR" { fail Failed { code: "#VALUE!" } }
 
   match name {
@@ -206,13 +210,13 @@ fn of_list(name: Str, amounts: [Int]) -> Int {
   }
 }
 
-fn of_figures(name: Str, figures: [Integer]) -> Int {
+fn of_figures(name: Str, figures: [Integer]) -> i128 {
   if name == "NOT" { return flag(figures[0].is_zero()) }
   if name == "ABS" { return fitted(figures[0].abs()) }
 
   // As on paper: the last digits are struck out, and what they were decides whether to carry.
   digits = figures[0].abs().decimal().pad_start(40, '0')
-  struck = (6 - fitted(figures[1]) / one).clamp(0, 30)
+  struck = (18 - Int(fitted(figures[1]) / one)).clamp(0, 35)
   (kept, lost) = (digits[..40 - struck], digits[40 - struck..])
   carries = match name {
     "ROUNDDOWN" => false
@@ -230,7 +234,7 @@ pub fn Shown.printed(self) -> Text {
     :nothing => ""
     :words(text) | :error(text) => text
     :amount(units) => {
-      var fraction = (units % one).abs().zero_pad(6)
+      var fraction = Int(units % one).abs().zero_pad(18)
       while fraction.ends_with("0") { _ = fraction.pop() }
       point = if fraction.is_empty() { "" } else { "." }
       "{if units < 0 { "-" } else { "" }}{(units / one).abs()}{point}{fraction}"
