@@ -4,10 +4,6 @@
 - **Can the administrators tell us where each table begins and ends?** Rule 3 asks for every hand
   edit to be listed, but a sheet doesn't show how far a formula was filled. Today we guess, and
   README.md has the edits that the guess misses. They're kept, but not listed.
-- **How many decimal places does the plan's sheet keep?** SPEC.md says only "fixed-point". We keep
-  six, and round each product, quotient and power once, with halves going away from zero. So
-  `1/3*3` is 0.999999, and a rate that's worked out loses its later digits. That adds up:
-  `100000*(1+5%/12)^480` is 735,959 here, and 735,841.73 in floating point.
 - **Are three like edits near a loop's end a change of rule?** Today they are, so they get a loop,
   and a single old copy beyond them is listed as its exception. We could list the three instead.
 - **Do headings take two rows, such as "Salary" over "GBP"?** Today the lower one gives the name.
@@ -22,7 +18,8 @@
 3. A cell that somebody edited by hand is never corrected or dropped, even if its value happens to
    fit. It's listed beside the loop that it interrupts.
 4. The program never uses a cell before it has worked that cell out.
-5. No amount is silently cut short or wrapped around.
+5. Adding and subtracting are exact, and any other result is rounded once to eighteen places, or is
+   an error. No amount is silently cut short or wrapped around.
 6. A sheet that can't be translated is refused, with the cell to look at. I never get half a program.
 
 ## Other rules

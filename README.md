@@ -28,12 +28,15 @@ and tabs don't separate cells, so check the export if the program begins with "0
 
 | | |
 |-|-|
-| Numbers | `42000`, `-0.5`, `3%`, `1E-5`, `TRUE` (1), `FALSE` (0). They have six decimal places, and reach about 9.2 trillion. |
+| Numbers | `42000`, `-0.5`, `3%`, `1E-5`, `TRUE` (1), `FALSE` (0). They have eighteen decimal places, and a size below 10,000,000,000,000. |
 | Text | Anything else that doesn't start with `=`, or anything after a leading `'`. In a formula, `"Retired"`. |
 | References | `B7`, `$B$2`, `B$2`, `$B7` |
 | Operators | `+ - * /`, `^` with a whole exponent, and `= <> < <= > >=` |
 | Functions | `IF NOT ABS ROUND ROUNDDOWN ROUNDUP`, and `SUM AVERAGE MIN MAX AND OR`, which also take ranges such as `D7:D46` |
 | Errors | `#DIV/0! #VALUE! #NUM! #REF! #N/A` are values, and pass from cell to cell. |
+
+This is still fixed point. Each operation is rounded once, with a half going away from zero, so
+`1/3*3` is 0.999999999999999999, just under 1, and `ROUNDDOWN(1/3*3,0)` is 0.
 
 A long range in every row, such as `SUM(B$2:B9)`, takes four times as long for twice the rows:
 a moment for 480 months, but about 15 seconds and up to 1 GB for 14,600 days.
@@ -84,8 +87,8 @@ The guess can also err the other way, and list data, or a typed total with no la
 ## How far to trust it
 **Proved**
 - Adding and subtracting are exact. A product, a quotient, a power, a `SUM` or an `AVERAGE` is the
-  exact answer rounded once to six places, with a half going away from zero. `ROUND`, `ROUNDUP` and
-  `ROUNDDOWN` give the right figure for any count of digits, and the comparisons are right. These
+  exact answer rounded once to eighteen places, with a half going away from zero. `ROUND`, `ROUNDUP`
+  and `ROUNDDOWN` give the right figure for any count of digits, and the comparisons are right. These
   give an error only if the answer is too large, there's a division by zero, or an exponent is
   fractional or beyond ±36,600. This is about operands that are numbers: fetching them, and what
   happens to blanks, text and errors, is only tested.

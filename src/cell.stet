@@ -19,8 +19,8 @@ fn parse_constant(typed: Str) -> Value {
   text = typed.trim()
   if text.is_empty() { return :blank }
   if typed.strip_prefix("'") is some(label) { return :text(label) }
-  if text.equals_no_case_ascii("true") { return :number(1) }
-  if text.equals_no_case_ascii("false") { return :number(0) }
+  if text.equals_no_case_ascii("true") { return :number(number.one) }
+  if text.equals_no_case_ascii("false") { return :number(number.zero) }
   if Fault.all.first_where(known => known.code == text) is some(fault) { return :fault(fault) }
 
   var input = scan.new(text)
@@ -29,7 +29,7 @@ fn parse_constant(typed: Str) -> Value {
   if not input.is_at_end() { return :text(typed) }
 
   amount = number.parse(numeral) else fail input.error(parser.misfit(numeral))
-  :number(if text.starts_with("-") { -amount } else { amount })
+  :number(if text.starts_with("-") { number.negate(amount) } else { amount })
 }
 
 fn read_reference(edit input: Scanner, home: Address) -> Reference? {

@@ -25,8 +25,9 @@ test "operators group as they do in a spreadsheet" {
 }
 
 test "constants" {
-  expect parse(each("-3.5%", " -0.035 ", "=-35e-3"), c5) == :literal(:number(-0.035))
-  expect parse(each("TRUE", "=true", "+1"), c5) == :literal(:number(1))
+  expect parse(each("-3.5%", " -0.035 ", "=-35e-3"), c5)
+    == :literal(:number(number.Number { units: -35_000_000_000_000_000 }))
+  expect parse(each("TRUE", "=true", "+1"), c5) == :literal(:number(number.one))
   expect parse(each("#REF!", "=#REF!"), c5) == :literal(:fault(:bad_reference))
   expect parse(" ", c5) == :literal(:blank)
   expect parse("'12", c5) == :literal(:text("12"))
@@ -42,8 +43,8 @@ test "mistakes are explained" {
   expect complaint("=ROUND(1)") == "ROUND can't take 1 argument"
   expect complaint("=SUM(A1:)") == "expected a cell after the colon"
   expect complaint(`="a`) == "a quote is never closed"
-  expect complaint(each("0.1234567", "=0.1234567"))
-    == "0.1234567 is too large, or has more than six decimal places"
+  expect complaint(each("0.1234567890123456789", "=0.1234567890123456789"))
+    == "0.1234567890123456789 is too large, or has more than eighteen decimal places"
 }
 
 expect complaint(each("=A1:A2", "=ABS(A1:A2)", "=A0", "=(1", "=1 2", "=")) != "accepted"

@@ -13,7 +13,7 @@ pub fn value_of(written: Formula, home: Address, values: Values) -> Value {
   if written is :literal(constant) { return constant }
 
   found = Context { home, values }.value(written) catch fault { :fault(fault) }
-  if found is :blank { :number(0) } else { found }
+  if found is :blank { :number(number.zero) } else { found }
 }
 
 type Context { home: Address, values: read Values }
@@ -23,7 +23,7 @@ fn Context.value(self, written: Formula) -> Value {
     :literal(constant) => unless_fault(constant)
     :cell(reference) => @cell(@locate(reference))
     :range(_, _) => panic("the parser allows a range only as an argument of a function of lists")
-    :negate(operand) => fitted(number.subtract(0, @number(operand)))
+    :negate(operand) => :number(number.negate(@number(operand)))
     :binary(operator, left, right) => apply(operator, @value(left), @value(right))
     :call(function, arguments) => @call(function, arguments)
   }
@@ -73,18 +73,18 @@ fn Context.call(self, function: Function, arguments: [Formula]) -> Value {
   claim if rounding_of(function) is some(rounding) and arguments.size == 2 {
     if @number(arguments[0]) returns amount and @number(arguments[1]) returns digits {
       answer = if succeeds { amount_in(result) } else { none }
-      number.is_rounded(answer, amount, digits.units / 1_000_000, rounding)
+      number.is_rounded(answer, amount, digits.units / number.unit(), rounding)
     }
   }
 
   match function {
     :sum => fitted(number.total_over(@numbers(arguments), 1))
     :average => average(@numbers(arguments))
-    :least => :number(@numbers(arguments).min() else 0)
-    :greatest => :number(@numbers(arguments).max() else 0)
+    :least => :number(@numbers(arguments).min() else number.zero)
+    :greatest => :number(@numbers(arguments).max() else number.zero)
     :all_true => truth(@conditions(arguments).all(holds => holds))
     :any_true => truth(@conditions(arguments).has(true))
-    :opposite => truth(@number(arguments[0]) == 0)
+    :opposite => truth(@number(arguments[0]) == number.zero)
     :choose => @choose(arguments)
     :absolute => absolute(@number(arguments[0]))
     :round => @round(arguments, :half_up)
@@ -96,32 +96,32 @@ fn Context.call(self, function: Function, arguments: [Formula]) -> Value {
 fn Context.conditions(self, arguments: [Formula]) -> List<Bool> {
   numbers = @numbers(arguments)
   if numbers.is_empty() { fail Fault.wrong_type }
-  numbers.map(amount => amount != 0)
+  numbers.map(amount => amount != number.zero)
 }
 
 // A fault in the branch that isn't chosen doesn't count.
 fn Context.choose(self, arguments: [Formula]) -> Value {
-  if @number(arguments[0]) != 0 { return @value(arguments[1]) }
+  if @number(arguments[0]) != number.zero { return @value(arguments[1]) }
   if arguments.get(2) is some(otherwise) { @value(otherwise) } else { truth(false) }
 }
 
 fn Context.round(self, arguments: [Formula], rounding: Round) -> Value {
-  fitted(number.round(@number(arguments[0]), @number(arguments[1]).to_int(:down), rounding))
+  fitted(number.round(@number(arguments[0]), number.whole_part(@number(arguments[1])), rounding))
 }
 
 spec fn amount_in(found: Value) -> Number? {
   if found is :number(amount) { amount } else { none }
 }
 
-// `a` and `b` count millionths.
+// `a` and `b` count units.
 spec fn is_answer(answer: Number?, operator: Operator, a: Int, b: Int) -> Bool {
   match operator {
     :add => number.is_nearest(answer, a + b, 1)
     :subtract => number.is_nearest(answer, a - b, 1)
-    :multiply => number.is_nearest(answer, a * b, 1_000_000)
-    :divide => number.is_nearest(answer, a * 1_000_000, b)
-    :power => if b % 1_000_000 == 0 {
-      number.is_power(answer, a, b / 1_000_000)
+    :multiply => number.is_nearest(answer, a * b, number.unit())
+    :divide => number.is_nearest(answer, a * number.unit(), b)
+    :power => if b % number.unit() == 0 {
+      number.is_power(answer, a, b / number.unit())
     } else {
       answer is none
     }
@@ -135,7 +135,7 @@ spec fn is_answer(answer: Number?, operator: Operator, a: Int, b: Int) -> Bool {
 }
 
 spec fn is_truth(answer: Number?, holds: Bool) -> Bool {
-  answer is some(found) and found.units == if holds { 1_000_000 } else { 0 }
+  answer is some(found) and found.units == if holds { number.unit() } else { 0 }
 }
 
 fn apply(operator: Operator, left: Value, right: Value) -> Value {
@@ -171,12 +171,12 @@ fn is_less(left: Value, right: Value) -> Bool {
 }
 
 fn divide(a: Number, b: Number) -> Value {
-  if b == 0 { fail Fault.division_by_zero }
+  if b == number.zero { fail Fault.division_by_zero }
   fitted(number.divide(a, b))
 }
 
 fn power(base: Number, exponent: Number) -> Value {
-  if base == 0 and exponent < 0 { fail Fault.division_by_zero }
+  if base == number.zero and exponent < number.zero { fail Fault.division_by_zero }
   fitted(number.power(base, number.to_whole(exponent) else fail Fault.bad_number))
 }
 
@@ -186,12 +186,12 @@ fn average(numbers: [Number]) -> Value {
 }
 
 fn absolute(amount: Number) -> Value {
-  if amount < 0 { fitted(number.subtract(0, amount)) } else { :number(amount) }
+  :number(if amount < number.zero { number.negate(amount) } else { amount })
 }
 
 fn as_number(found: Value) -> Number {
   match found {
-    :blank => 0
+    :blank => number.zero
     :number(amount) => amount
     :text(_) => fail Fault.wrong_type
     :fault(fault) => fail fault
@@ -206,5 +206,5 @@ fn unless_fault(found: Value) -> Value {
 fn fitted(amount: Number?) -> Value { :number(amount else fail Fault.bad_number) }
 
 fn truth(holds: Bool) -> Value {
-  :number(if holds { 1 } else { 0 })
+  :number(if holds { number.one } else { number.zero })
 }

@@ -3,9 +3,9 @@ import ./cell
 // A1 to A5 hold 10, "Pay", nothing, -4 and #N/A.
 fn shown(typed: Str) -> Text {
   var values = Map<Address, Value>()
-  values[Address { row: 1, column: 1 }] = :number(10)
+  values[Address { row: 1, column: 1 }] = :number(Number { units: 10 * number.one.units })
   values[Address { row: 2, column: 1 }] = :text("Pay")
-  values[Address { row: 4, column: 1 }] = :number(-4)
+  values[Address { row: 4, column: 1 }] = :number(Number { units: -4 * number.one.units })
   values[Address { row: 5, column: 1 }] = :fault(:not_available)
 
   home = Address { row: 1, column: 2 }
@@ -16,7 +16,7 @@ test "arithmetic is exact" {
   expect shown("=0.1+0.2") == "0.3"
   expect shown("=A1-A4*2/8") == "11"
   expect shown("=-A4^2") == "16"
-  expect shown("=1/3*3") == "0.999999"
+  expect shown("=1/3*3") == "0.999999999999999999"
   expect shown("=ABS(A4)+ABS(A1)") == "14"
 }
 

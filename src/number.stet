@@ -1,12 +1,25 @@
 // Fixed-point numbers. An operation returns none if its answer doesn't fit.
 import big
+import decimal
+import ./numeral
 
 part proofs/number
 
-pub type Number = Decimal(6)
+pub const places = 18
+const units_in_one = 1_000_000_000_000_000_000
 
-const places = 6
-const units_in_one = 1_000_000
+// A number's size is below ten trillion.
+const max_units: i128 = 9_999_999_999_999_999_999_999_999_999_999
+
+pub type Units = i128 where -max_units <= it <= max_units
+
+// `units` counts the last decimal place. A built-in Decimal has too few digits.
+pub data Number { units: Units }
+
+pub Number is Ordered
+
+pub const zero = Number { units: 0 }
+pub const one = Number { units: units_in_one }
 
 // A power is worked out exactly, so its cost grows with the exponent. This allows for a century
 // of daily compounding.
@@ -14,34 +27,42 @@ const max_exponent = 36_600
 
 // Reads an unsigned number such as 12, .5, 1E-5 or 3.5%. It's never rounded.
 pub fn parse(text: Str) -> Number? {
-  // `Number.read` is proved to give a numeral's exact value, or none.
-  claim if text.strip_suffix("%") is some(numeral) {
-    every number: Number {
-      (result == number)
-        == (Number.read(numeral) is some(read_as) and read_as.units == 100 * number.units)
-    }
-  } else {
-    result == Number.read(text)
+  claim every number: Number {
+    (result == number)
+      == if text.strip_suffix("%") is some(percentage) {
+        fits(100 * number.units) and numeral.stands_for(percentage, 100 * number.units)
+      } else {
+        numeral.stands_for(text, number.units)
+      }
   }
 
-  percentage = text.strip_suffix("%") else return Number.read(text)
-  units = (try Number.read(percentage)).units
-  if units % 100 == 0 { Number.units(units / 100) } else { none }
+  percentage = text.strip_suffix("%") else return Number { units: try numeral.read(text) }
+  units = try numeral.read(percentage)
+  if units % 100 == 0 { Number { units: units / 100 } } else { none }
 }
 
-pub fn show(number: Number) -> Text { number.text().without_trailing_zeros() }
+pub fn show(number: Number) -> Text { decimal.text(number.units, places).without_trailing_zeros() }
+
+// Drops any fraction.
+pub fn whole_part(number: Number) -> Int { Int(number.units / units_in_one) }
 
 pub fn to_whole(number: Number) -> Int? {
   claim if result is some(whole) {
-    whole * 1_000_000 == number.units
+    whole * unit() == number.units
   } else {
-    number.units % 1_000_000 != 0
+    number.units % unit() != 0
   }
 
-  if number.units % units_in_one == 0 { number.units / units_in_one } else { none }
+  if number.units % units_in_one == 0 { whole_part(number) } else { none }
 }
 
-spec fn fits(units: Int) -> Bool { Int.min_value() <= units <= Int.max_value() }
+// The claims state the places and the limit for themselves, so that a wrong constant can't meet
+// them.
+pub spec fn unit() -> Int { 1_000_000_000_000_000_000 }
+
+spec fn limit() -> Int { 10_000_000_000_000 * unit() }
+
+spec fn fits(units: Int) -> Bool { -limit() < units < limit() }
 
 // Whether `answer` is the number of units nearest to `above / below`, where a half goes away from
 // zero. It's none only if that number doesn't fit, or if `below` is 0.
@@ -50,8 +71,8 @@ pub spec fn is_nearest(answer: Number?, above: Int, below: Int) -> Bool {
   (top, bottom) = if below < 0 { (-above, -below) } else { (above, below) }
   found = answer
     else return bottom == 0
-      or 2 * top >= (2 * Int.max_value() + 1) * bottom
-      or 2 * top <= (2 * Int.min_value() - 1) * bottom
+      or 2 * top >= (2 * limit() - 1) * bottom
+      or 2 * top <= (1 - 2 * limit()) * bottom
 
   outward_error = if top < 0 { top - found.units * bottom } else { found.units * bottom - top }
   -bottom < 2 * outward_error <= bottom
@@ -64,7 +85,7 @@ pub fn add(a: Number, b: Number) -> Number? {
     not fits(a.units + b.units)
   }
 
-  a.checked_add(b)
+  from_units(a.units + b.units)
 }
 
 pub fn subtract(a: Number, b: Number) -> Number? {
@@ -74,52 +95,57 @@ pub fn subtract(a: Number, b: Number) -> Number? {
     not fits(a.units - b.units)
   }
 
-  a.checked_sub(b)
+  from_units(a.units - b.units)
 }
 
+pub fn negate(number: Number) -> Number { Number { units: -number.units } }
+
 pub fn multiply(a: Number, b: Number) -> Number? {
-  // The answer is within half a millionth of the true product.
+  // The answer is within half a unit of the true product.
   claim if result is some(product) {
-    -500_000 <= product.units * 1_000_000 - a.units * b.units <= 500_000
+    -unit() <= 2 * (product.units * unit() - a.units * b.units) <= unit()
   } else {
-    not (-Int.max_value() * 1_000_000 <= a.units * b.units <= Int.max_value() * 1_000_000)
+    not ((1 - limit()) * unit() <= a.units * b.units <= (limit() - 1) * unit())
   }
 
-  claim is_nearest(result, a.units * b.units, 1_000_000)
+  claim is_nearest(result, a.units * b.units, unit())
 
-  Number.units(try a.units.mul_div(b.units, units_in_one, :half_up))
+  nearest(a.units, b.units, units_in_one)
 }
 
 pub fn divide(a: Number, b: Number) -> Number? {
-  claim is_nearest(result, a.units * 1_000_000, b.units)
+  claim is_nearest(result, a.units * unit(), b.units)
 
-  nearest(i128(a.units) * units_in_one, b.units)
+  nearest(a.units, units_in_one, b.units)
 }
 
 // The exact total, divided by `count`. Only the answer has to fit.
 pub fn total_over(numbers: [Number], count: Int) -> Number? {
   claim is_nearest(result, numbers.sum(number => number.units), count)
 
-  nearest(numbers.sum(number => i128(number.units)), count)
+  // Ranges may overlap, so the total can outgrow even an i128.
+  var total = big.Integer.from_int(0)
+  for number in numbers { total = total.add(big.Integer.from_i128(number.units)) }
+  nearest_big(total, big.Integer.from_int(count))
 }
 
-fn nearest(above: i128, below: Int) -> Number? {
-  claim is_nearest(result, above, below)
+fn nearest(a: Units, b: Units, below: Units) -> Number? {
+  claim is_nearest(result, a * b, below)
 
-  (top, bottom) = if below < 0 { (-above, -i128(below)) } else { (above, i128(below)) }
-  units = try top.div_round(bottom, :half_up)
-  proof fitting_is_nearest(units, top, bottom, from_units(units))
+  (top, bottom) = if below < 0 { (-a, -below) } else { (a, below) }
+  units = try top.mul_div(b, bottom, :half_up)
+  proof fitting_is_nearest(units, top * b, bottom, from_units(units))
   from_units(units)
 }
 
-fn from_units(units: i128) -> Number? { Number.units(try Int.of(units)) }
+fn from_units(units: i128) -> Number? { Number { units: try Units.of(units) } }
 
-// `base` counts millionths.
+// `base` counts units.
 pub spec fn is_power(answer: Number?, base: Int, exponent: Int) -> Bool {
   if 0 <= exponent <= 36_600 {
-    is_nearest(answer, big.power(base, exponent) * 1_000_000, big.power(1_000_000, exponent))
+    is_nearest(answer, big.power(base, exponent) * unit(), big.power(unit(), exponent))
   } else if -36_600 <= exponent < 0 {
-    is_nearest(answer, big.power(1_000_000, -exponent) * 1_000_000, big.power(base, -exponent))
+    is_nearest(answer, big.power(unit(), -exponent) * unit(), big.power(base, -exponent))
   } else {
     answer is none
   }
@@ -131,7 +157,7 @@ pub fn power(base: Number, exponent: Int) -> Number? {
 
   if not (-max_exponent <= exponent <= max_exponent) { return none }
 
-  grown = big.Integer.from_int(base.units).pow(exponent.abs())
+  grown = big.Integer.from_i128(base.units).pow(exponent.abs())
   scale = big.Integer.from_int(units_in_one).pow(exponent.abs())
   if exponent >= 0 {
     nearest_big(grown.mul_int(units_in_one), scale)
@@ -144,7 +170,7 @@ fn nearest_big(above: big.Integer, below: big.Integer) -> Number? {
   claim is_nearest(result, above.value(), below.value())
 
   units = try above.div_rounded(below, :half_up)
-  Number.units(try units.to_int())
+  from_units(try units.to_i128())
 }
 
 // A size rounded to a multiple of `step`, as ROUNDDOWN, ROUNDUP and ROUND do it.
@@ -163,7 +189,7 @@ spec fn rounded_size(size: Int, step: Int, rounding: Round) -> Int {
 
 // Whether `answer` is `number` rounded to `digits` places. It's none only if that doesn't fit.
 pub spec fn is_rounded(answer: Number?, number: Number, digits: Int, rounding: Round) -> Bool {
-  step = Int(10).power(6 - digits)  // This is 1 for six places or more.
+  step = Int(10).power(18 - digits)  // This is 1 for eighteen places or more.
   units = if number.units < 0 {
     -rounded_size(-number.units, step, rounding)
   } else {
@@ -179,20 +205,21 @@ pub fn round(number: Number, digits: Int, rounding: Round) -> Number? {
 
   // Rounding to pennies leaves whole pennies, and never gains or loses as much as one.
   claim if digits == 2 and result is some(rounded) {
-    rounded.units % 10_000 == 0 and -10_000 < rounded.units - number.units < 10_000
+    penny = unit() / 100
+    rounded.units % penny == 0 and -penny < rounded.units - number.units < penny
   }
 
   if digits >= places { return number }
 
-  // Every number is less than half of 10^20 units, so all coarser steps give the same answer.
+  // Every number is less than half of 10^32 units, so all coarser steps give the same answer.
   var step: i128 = 1
-  for done in max(digits, places - 20)..places {
-    invariant step == Int(10).power(done - max(digits, places - 20))
+  for done in max(digits, places - 32)..places {
+    invariant step == Int(10).power(done - max(digits, places - 32))
 
     step *= 10
   }
 
-  steps = i128(number.units).div_round(step, rounding) else panic("a step is at least 10")
+  steps = number.units.div_round(step, rounding) else panic("a step is at least 10")
   prove if rounding is :half_up | :down | :up {
     is_rounded(from_units(steps * step), number, digits, rounding)
   } by {

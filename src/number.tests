@@ -1,56 +1,65 @@
-const largest = Number.units(Int.max_value())
+const largest = Number { units: max_units }
+const smallest = Number { units: 1 }
 
-test "numbers are read exactly, or not at all" {
-  expect parse(each("0.035", ".035", "3.5%", "35E-3", "0.035000000")) == 0.035
-  expect parse(each("0.0000001", "0.00001%", "9223372036855", "1.2.3", "%")) is none
+fn n(text: Str) -> Number {
+  size = parse(text.trim_prefix("-")) else panic("{text} isn't a number")
+  if text.starts_with("-") { negate(size) } else { size }
 }
 
-test "what's shown reads back" (number: Number) { expect Number.read(show(number)) == number }
+test "numbers are read exactly, or not at all" {
+  expect parse(each("0.035", ".035", "3.5%", "35E-3", "35.e-003", "0.035{"0".repeat(99)}"))
+    == Number { units: 35_000_000_000_000_000 }
+  expect parse(each("0", "0.", "0E999", "0E-999", "0".repeat(99))) == zero
+  expect parse(each("1E-19", "1E-17%", "10000000000000", "1E13%", "1E999", "1E-999")) is none
+  expect parse(each("1.2.3", "%", ".", "E1", "1E", "1E+", "1E0001", "1e1E1")) is none
+}
 
-expect show(1200) == "1200" and show(0) == "0" and show(-0.5) == "-0.5"
+test "what's shown reads back" (number: Number) { expect n(show(number)) == number }
+
+expect show(n("1200")) == "1200" and show(zero) == "0" and show(n("-0.5")) == "-0.5"
 
 test "halves round away from zero" {
-  expect multiply(0.000001, 0.5) == 0.000001
-  expect multiply(-0.000001, 0.5) == -0.000001
-  expect divide(2, 3) == 0.666667
-  expect divide(0.000001, -2) == -0.000001
-  expect round(-2.345, 2, :half_up) == -2.35
-  expect round(1250, -2, :half_up) == 1300
+  expect multiply(smallest, n("0.5")) == smallest
+  expect multiply(negate(smallest), n("0.5")) == negate(smallest)
+  expect divide(n("2"), n("3")) == n("0.666666666666666667")
+  expect divide(smallest, n("-2")) == negate(smallest)
+  expect round(n("-2.345"), 2, :half_up) == n("-2.35")
+  expect round(n("1250"), -2, :half_up) == n("1300")
 }
 
 test "a power is rounded only once" {
-  expect power(1.05, 40) == 7.039989
-  expect power(1.05, -40) == 0.142046
-  expect power(-2, -3) == -0.125
-  expect power(7, 0) == 1
+  expect power(n("1.05"), 40) == n("7.039988712124646245")
+  expect power(n("1.05"), -40) == n("0.14204568230027789")
+  expect power(n("-2"), -3) == n("-0.125")
+  expect power(n("7"), 0) == one
 }
 
 test "an answer that doesn't fit is none" {
-  expect add(largest, 0.000001) is none
-  expect multiply(largest, 2) is none
-  expect divide(largest, 0.5) is none
-  expect power(10, 13) is none
-  expect power(1, 36_601) is none
+  expect add(largest, smallest) is none
+  expect multiply(largest, each(n("2"), largest)) is none
+  expect divide(largest, each(n("0.5"), smallest)) is none
+  expect power(n("10"), 13) is none
+  expect power(one, 36_601) is none
   expect round(largest, 0, :up) is none
-  expect round(1, -1000, :up) is none
-  expect round(largest, -1000, :half_up) == 0
+  expect round(one, -1000, :up) is none
+  expect round(largest, -1000, :half_up) == zero
 }
 
 // A numeral is written from a number's digits, with the point anywhere among them.
-type Shift = Int where 0 <= it <= 25
+type Shift = Int where 0 <= it <= 37
 
 test "every spelling of a number reads as that number, and an extra digit is refused" (
-  units: Int,
+  units: Units,
   shift: Shift,
 ) {
   if units < 0 { return }
 
-  padded = units.zero_pad(26)
-  numeral = "{padded[..26 - shift]}.{padded[26 - shift..]}"
-  expect parse("{numeral}{each("", "000")}E{shift - 6}") == Number.units(units)
-  expect parse("{numeral}1E{shift - 6}") is none
-  if units <= Int.max_value() / 100 {
-    expect parse("{numeral}E{shift - 4}%") == Number.units(units)
-    expect parse("{numeral}1E{shift - 4}%") is none
+  padded = units.text().pad_start(38, '0')
+  written = "{padded[..38 - shift]}.{padded[38 - shift..]}"
+  expect parse("{written}{each("", "000")}E{shift - 18}") == Number { units }
+  expect parse("{written}1E{shift - 18}") is none
+  if units <= max_units / 100 {
+    expect parse("{written}E{shift - 16}%") == Number { units }
+    expect parse("{written}1E{shift - 16}%") is none
   }
 }

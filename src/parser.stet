@@ -59,7 +59,7 @@ fn read_operand(
   if input.eat_token("-") {
     operand = read_operand(edit input, edit operands, reference)
     return if operand is :literal(:number(amount)) {
-      :literal(:number(-amount))
+      :literal(:number(number.negate(amount)))
     } else {
       :negate(operand)
     }
@@ -76,8 +76,8 @@ fn read_operand(
 
   word = input.eat_word(letters)
   lowered = word.lower_ascii()
-  if lowered == "true" { return :literal(:number(1)) }
-  if lowered == "false" { return :literal(:number(0)) }
+  if lowered == "true" { return :literal(:number(number.one)) }
+  if lowered == "false" { return :literal(:number(number.zero)) }
   if word.is_empty() { fail input.error("expected a number, a cell or a function") }
 
   function = Function.all.first_where(known => known.word == lowered)
@@ -142,7 +142,7 @@ fn eat_literal(edit input: Scanner) -> Value? {
 }
 
 pub fn misfit(numeral: Str) -> Text {
-  "{numeral} is too large, or has more than six decimal places"
+  "{numeral} is too large, or has more than eighteen decimal places"
 }
 
 // Reads up to the closing quote. Two quotes together stand for one.

@@ -18,7 +18,7 @@ test "the check rejects a program that differs from its sheet in any way" {
   expect is_faithful(doubles_program, source, regions)
 
   (good, bad) = each(
-    ("4, 5", "4, 5.000001"),
+    ("4, 5", "4, 5.000000000000000001"),
     ("a[row] * 2", "a[row] + a[row]"),
     ("except B2 = 4", ""),
     ("except B4 = A4 * 2", ""),
@@ -38,7 +38,7 @@ test "the check rejects a comment that's wrong or missing" {
   regions = finder.find_regions(source)
   text = translate(source)
   (good, bad) = each(
-    ("would give 4", "would give 4.000001"),
+    ("would give 4", "would give 4.000000000000000001"),
     ("would give 4", "would give the same"),
     ("giving 12", "giving 8"),
     ("would give 8", "would give 12"),
@@ -89,7 +89,7 @@ test "awkward sheets" {
       "Row,Blank,True,E1,e\n1,=A2,=B2,=C2,=D2\n2,=A3,=B3,=C3,=D3",
       "1,=A1\n1,=#REF!*2\n1,=A3\n1,\"x\ny\"\n1,=A5\n1,\n1,=A7",
       "1,=A1\n1,\"a\"\" // b\n\"\n1,=A3\n1,\"=\"\"//\n\"\"=A4\"\n\"x\t//\",7\n1,=A6\n1,=A7",
-      "1,=A1\n1,=-9223372036854.775807-A2/1e6\n1,=A3",
+      "1,=A1\n1,=-9999999999999.999999999999999999-A2/1e6\n1,=A3",
       "=SUM(B1:XFD1048576),1\n=XFD1048576,2",
       "={"B1+".repeat(4095)}B1,1",
       "={"ABS(".repeat(4095)}B1{")".repeat(4095)},1",

@@ -1,4 +1,5 @@
 import ./finder
+import ./number
 
 fn written(text: Str) -> Text {
   source = Sheet.parse(text)
@@ -96,7 +97,7 @@ test "however an amount is written, a sum either counts it or has a warning" {
   (before, after) =
     each(("", ""), ("£", ""), ("₹", ""), ("US$", ""), ("CHF ", ""), ("", " zł"), ("", " p.a."))
   text = "\"{sign}{before}{figure}{after}\"\n=SUM(A1:B1)"
-  is_counted = Sheet.parse(text).value(Address { row: 2, column: 1 }) != :number(0)
+  is_counted = Sheet.parse(text).value(Address { row: 2, column: 1 }) != :number(number.zero)
   expect comments(text).starts_with("Warning: A1 holds") != is_counted
 }
 

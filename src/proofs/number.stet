@@ -19,9 +19,9 @@ spec fn is_count_of_steps(steps: Int, size: Int, step: Int, rounding: Round) -> 
   }
 }
 
-// The count of steps that `round` finds gives the rounded number, though its step stops at 10^20.
+// The count of steps that `round` finds gives the rounded number, though its step stops at 10^32.
 proof fn steps_are_rounded(number: Number, digits: Int, step: i128, steps: i128, rounding: Round) {
-  require digits < 6, step == Int(10).power(6 - max(digits, -14))
+  require digits < 18, step == Int(10).power(18 - max(digits, -14))
   require if number.units < 0 {
     is_count_of_steps(-steps, -number.units, step, rounding)
   } else {
@@ -36,7 +36,7 @@ proof fn steps_are_rounded(number: Number, digits: Int, step: i128, steps: i128,
 
   spec size = max(number.units, -number.units)
   size_is_rounded(size, step, if number.units < 0 { -steps } else { steps }, rounding)
-  if digits < -14 { power_grows_with_exponent(10, 20, 6 - digits) }
+  if digits < -14 { power_grows_with_exponent(10, 32, 18 - digits) }
 }
 
 proof fn size_is_rounded(size: Int, step: Int, steps: Int, rounding: Round) {

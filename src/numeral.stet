@@ -1,0 +1,54 @@
+// Reads a numeral such as 12, .5 or 1E-5 exactly. std's readers stop at 64 bits.
+import ./number { Units }
+
+// Whether `text` is a numeral for exactly `units` of the eighteenth decimal place.
+pub spec fn stands_for(text: Str, units: Int) -> Bool {
+  (mantissa, exponent_text) = if text.has('E') { text.cut('E') } else { text.cut('e') }
+  exponent = written_exponent(exponent_text) else return false
+  (whole, after_point) = mantissa.cut('.')
+  fraction = after_point else ""
+  digits = whole.bytes + fraction.bytes
+  digits.size > 0
+    and (every digit in digits { '0' <= digit <= '9' })
+    and is_scaled(units, value_of_digits(digits, 10), 18 + exponent - fraction.size)
+}
+
+// It may have a sign, and has at most three digits.
+spec fn written_exponent(text: Str?) -> Int? {
+  signed = text else return 0
+  if signed.size > 3 + Int(signed.starts_with("-") or signed.starts_with("+")) { return none }
+  parsed_int(signed)
+}
+
+spec fn is_scaled(units: Int, value: Int, shift: Int) -> Bool {
+  if shift >= 0 { units == value * pow10(shift) } else { units * pow10(-shift) == value }
+}
+
+// Returns none if the numeral is too large, or has a digit beyond the last place.
+pub fn read(text: Str) -> Units? {
+  claim every units: Units { (result == units) == stands_for(text, units) }
+
+  (mantissa, exponent_text) = if text.has('E') { text.cut('E') } else { text.cut('e') }
+  exponent = try read_exponent(exponent_text)
+  (whole, after_point) = mantissa.cut('.')
+  fraction = after_point else ""
+  digits = concat([whole, fraction])
+  if digits.is_empty() or not digits.all(digit => digit.is_digit()) { return none }
+  scaled(digits, number.places + exponent - fraction.size)
+}
+
+fn read_exponent(text: Str?) -> Int? {
+  signed = text else return 0
+  if signed.size > 3 + Int(signed.starts_with("-") or signed.starts_with("+")) { return none }
+  signed.to_int()
+}
+
+fn scaled(digits: [u8], shift: Int) -> Units? {
+  kept = (digits.size + shift).clamp(0, digits.size)
+  if digits[kept..].any(digit => digit != '0') { return none }
+
+  var units: Units = 0
+  for digit in digits[..kept] { units = try Units.of(units * 10 + (digit - '0')) }
+  for _ in 0..shift { units = try Units.of(units * 10) }
+  units
+}
