@@ -90,3 +90,43 @@ test "numbers have eighteen places, and are below ten trillion" with scenarios {
       == CommandResult { exit_code: 1, stderr: "unsheet: line 1: {reason}\n" }
   })
 }
+
+test "a power may have a fractional exponent" with scenarios {
+  with_tool(() => {
+    expect_values(
+      """
+        Rates,=1.05^(1/12)-1,=1.05^0.5,=1.05^-20.25,=8^(1/3)
+        Exact,=1.21^0.5,=4^-1.5,=1^0.3,=0^0.5
+        Edges,=(-8)^0.5,=0^-0.5,=1^36600.5,=10^13.5,=0.5^36599.5
+        """,
+      """
+        Rates,0.004074123783648302,1.024695076595959838,0.372320281100647754,1.999999999999999999
+        Exact,1.1,0.125,1,0
+        Edges,#NUM!,#DIV/0!,#NUM!,#NUM!,0
+
+        """,
+    )
+  })
+}
+
+test "half a year's interest runs down a loop, and its comment shows every digit" with scenarios {
+  typed = "Pot\n1000\n=A2*1.05^0.5\n=A3*1.05^0.5\n1100.0000001\n=A5*1.05^0.5\n=A6*1.05^0.5\n"
+  listing = """
+    // 4 formulas, 1 copied region, 1 exception
+
+    column pot @ A
+
+    A1 = "Pot"
+
+    pot[2] = 1000
+
+    loop pot: row 3 to 7
+      pot[row] = pot[row - 1] * 1.05 ^ 0.5  // running value
+        except pot[5] = 1100.0000001  // A5: typed in; the loop would give 1075.929830425757829224
+    end
+
+    """
+  with_tool(() => {
+    expect run_command("translate -", input: typed) == CommandResult { stdout: listing }
+  })
+}
