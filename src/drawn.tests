@@ -63,8 +63,16 @@ fn draw_term(edit rng: Rng, home: Spot, depth: Int) -> Term {
   first = draw_term(edit rng, home, depth - 1)
   match rng.below(16) {
     0 => if first is :constant(_) { first } else { :minus(first) }
-    1 | 2 =>
-      :operation("^", first, :constant(:amount(rng.between(-6, 8) / 2 * one + rng.below(20) / 19)))
+    1 | 2 => {
+      fraction: i128 = match rng.below(10) {
+        0 => 1
+        1 => one / 2
+        2 => draw_digits(edit rng, 18)
+        else => 0
+      }
+
+      :operation("^", first, :constant(:amount(rng.between(-6, 8) / 2 * one + fraction)))
+    }
     3 | 4 =>
       :operation(pick(edit rng, "= <> < <= > >="), first, draw_term(edit rng, home, depth - 1))
     5..=9 => :operation(pick(edit rng, "+ - * /"), first, draw_term(edit rng, home, depth - 1))
@@ -237,11 +245,14 @@ test "the sheet and its program both give the model's values" (seed: u64) {
   expect sheet.to_csv(program.run(program.parse(translate.translate(source)))) == expected
 }
 
+fn shown_by(formula: Str) -> Text {
+  Sheet.parse(formula).value(Address { row: 1, column: 1 }).shown()
+}
+
 // Whether the formula comes within a thousandth of a penny of `above / below`.
 fn is_close(formula: Str, above: Integer, below: Integer) -> Bool {
-  shown = Sheet.parse(formula).value(Address { row: 1, column: 1 }).shown()
   truth = above.divide_to_float(below) else panic("it's an ordinary amount")
-  shown.to_float() is some(found) and (found - truth).abs() < 0.00001
+  shown_by(formula).to_float() is some(found) and (found - truth).abs() < 0.00001
 }
 
 // This knows nothing of decimal places, and works with exact fractions.
@@ -260,6 +271,22 @@ test "rounding a rate along the way doesn't move a pension or a pot" (seed: u64)
     Integer.from_int(1200 + percent).pow(months).mul_int(pay),
     Integer.from_int(1200).pow(months),
   )
+}
+
+// Most exponents are chosen to give an answer that's in range or just outside it, even if the base
+// is very near 1.
+test "any base to any fractional power gives the model's value" (seed: u64) {
+  var rng = random.new(seed)
+  base = match rng.below(3) {
+    0 => draw_amount(edit rng)
+    1 => one + draw_digits(edit rng, rng.between(1, 18))
+    else => one - draw_digits(edit rng, rng.between(1, 18))
+  }
+
+  reach = (45.0 / (F64(base.abs()) / 1e18).ln().abs()).to_int_clamped(1, 36_601)
+  exponent = rng.between(-reach, reach) * one + max(1, draw_digits(edit rng, 18))
+  term = Term.operation("^", :constant(:amount(base)), :constant(:amount(exponent)))
+  expect shown_by("={typed(edit rng, term)}") == model.cell_answer(term, Map()).printed()
 }
 
 pub fn address(spot: Spot) -> Address { Address { row: spot.row, column: spot.column } }

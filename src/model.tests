@@ -167,7 +167,8 @@ fn rank(shown: Shown, other: Shown) -> (Bool, i128, Text) {
 
 fn raised(base: Integer, exponent: i128) -> Integer {
   if base.is_zero() and exponent < 0 { fail Failed { code: "#DIV/0!" } }
-  if exponent % one != 0 or (exponent / one).abs() > 36_600 { fail Failed { code: "#NUM!" } }
+  if exponent.abs() > 36_600 * one { fail Failed { code: "#NUM!" } }
+  if exponent % one != 0 { return raised_by_roots(base, exponent) }
 
   var above = Integer.from_i128(one), below = Integer.from_int(1)
   for _ in 0..Int(exponent / one).abs() {
@@ -176,6 +177,34 @@ fn raised(base: Integer, exponent: i128) -> Integer {
   }
 
   quotient(above, below)
+}
+
+// Each binary digit of the exponent stands for a repeated square, or a repeated square root. They're
+// worked out to 150 places, which leaves no doubt about the eighteenth unless it's an exact half.
+fn raised_by_roots(base: Integer, exponent: i128) -> Integer {
+  if base.sign() < 0 { fail Failed { code: "#NUM!" } }
+  if base.is_zero() { return base }
+
+  (unit, fine) = (Integer.from_i128(one), Integer.from_int(10).pow(150))
+  start =
+    if exponent > 0 { quotient(base.mul(fine), unit) } else { quotient(unit.mul(fine), base) }
+  var product = copy fine, square = copy start, whole = exponent.abs() / one
+  while whole > 0 {
+    if square.compare(fine.mul(unit)) > 0 { fail Failed { code: "#NUM!" } }
+    if whole % 2 == 1 { product = quotient(product.mul(square), fine) }
+    square = quotient(square.mul(square), fine)
+    whole /= 2
+  }
+
+  var root = start, fraction = exponent.abs() % one
+  for _ in 0..250 {
+    root = root.mul(fine).magnitude.sqrt().to_integer()
+    if 2 * fraction >= one { product = quotient(product.mul(root), fine) }
+    fraction = 2 * fraction % one
+    if fraction == 0 { break }
+  }
+
+  quotient(product.mul(unit), fine)
 }
 
 fn listed(terms: [Term], answers: Answers) -> List<i128> fails Failed {
