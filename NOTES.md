@@ -7,8 +7,6 @@
 - **Are three like edits near a loop's end a change of rule?** Today they are, so they get a loop,
   and a single old copy beyond them is listed as its exception. We could list the three instead.
 - **Do headings take two rows, such as "Salary" over "GBP"?** Today the lower one gives the name.
-- **Are fractional powers needed,** as in `(1+rate)^0.5`? They have no exact value, so today they
-  give `#NUM!`, with a warning.
 - **Which language should the program be in?** SPEC.md doesn't say. It's in a small language of our
   own, which the command can also run.
 
@@ -27,8 +25,9 @@
   beyond XFD1048576, a formula of more than 4,096 parts, or a circular reference, even in a branch
   of `IF` that isn't taken. A percentage has to fit before it's divided by 100, too. Broken CSV, and
   text that isn't UTF-8, are refused with their line, since their cells can't be read.
-- A result that's too large is `#NUM!`, and so is a power whose exponent is beyond ±36,600. `0^0` is 1.
-  `ROUND` drops any fraction from its count of digits.
+- A result that's too large is `#NUM!`, and so is a power whose exponent is beyond ±36,600. `0^0` is 1,
+  and 0 to any negative power is `#DIV/0!`, even beyond that limit. `ROUND` drops any fraction from
+  its count of digits.
 - Where errors meet, the leftmost wins. But an operator works out both of its sides before it objects
   to text, so `"a"+1/0` is `#DIV/0!`.
 - A blank is 0 in arithmetic, and text is `#VALUE!`. Functions that take ranges leave out both.

@@ -31,12 +31,16 @@ and tabs don't separate cells, so check the export if the program begins with "0
 | Numbers | `42000`, `-0.5`, `3%`, `1E-5`, `TRUE` (1), `FALSE` (0). They have eighteen decimal places, and a size below 10,000,000,000,000. |
 | Text | Anything else that doesn't start with `=`, or anything after a leading `'`. In a formula, `"Retired"`. |
 | References | `B7`, `$B$2`, `B$2`, `$B7` |
-| Operators | `+ - * /`, `^` with a whole exponent, and `= <> < <= > >=` |
+| Operators | `+ - * / ^`, and `= <> < <= > >=` |
 | Functions | `IF NOT ABS ROUND ROUNDDOWN ROUNDUP`, and `SUM AVERAGE MIN MAX AND OR`, which also take ranges such as `D7:D46` |
 | Errors | `#DIV/0! #VALUE! #NUM! #REF! #N/A` are values, and pass from cell to cell. |
 
 This is still fixed point. Each operation is rounded once, with a half going away from zero, so
 `1/3*3` is 0.999999999999999999, just under 1, and `ROUNDDOWN(1/3*3,0)` is 0.
+
+An exponent may be fractional, as in `1.05^(1/12)`. That gives the true power of the two stored
+numbers, rounded once, so `1.21^0.5` is 1.1 but `8^(1/3)` is 1.999999999999999999. One that's within
+1E-30 of halfway may be rounded either way. With a fractional exponent, a negative base gives `#NUM!`.
 
 A long range in every row, such as `SUM(B$2:B9)`, takes four times as long for twice the rows:
 a moment for 480 months, but about 15 seconds and up to 1 GB for 14,600 days.
@@ -86,11 +90,11 @@ The guess can also err the other way, and list data, or a typed total with no la
 
 ## How far to trust it
 **Proved**
-- Adding and subtracting are exact. A product, a quotient, a power, a `SUM` or an `AVERAGE` is the
-  exact answer rounded once to eighteen places, with a half going away from zero. `ROUND`, `ROUNDUP`
-  and `ROUNDDOWN` give the right figure for any count of digits, and the comparisons are right. These
-  give an error only if the answer is too large, there's a division by zero, or an exponent is
-  fractional or beyond ±36,600. This is about operands that are numbers: fetching them, and what
+- Adding and subtracting are exact. A product, a quotient, a whole power, a `SUM` or an `AVERAGE` is
+  the exact answer rounded once to eighteen places, with a half going away from zero. `ROUND`,
+  `ROUNDUP` and `ROUNDDOWN` give the right figure for any count of digits, and the comparisons are
+  right. These give an error only if the answer is too large, there's a division by zero, or an
+  exponent is beyond ±36,600. This is about operands that are numbers: fetching them, and what
   happens to blanks, text and errors, is only tested.
 - A numeral, with or without `%`, is read exactly or refused. Finding where it begins and ends, and
   its sign, is only tested.
@@ -123,6 +127,8 @@ find a mistake in that code.
   errors, circular references and the printing of values. Drawn sheets are compared with a small
   spreadsheet in src/model.tests, which shares no code with the program. It follows the same notes,
   and nothing has been compared with a real spreadsheet.
+- Fractional powers. The program uses logarithms, and is compared with that small spreadsheet, which
+  takes repeated square roots.
 - Where regions begin and end. Drawn tables, going down and across, have cells typed over, cleared,
   turned to text, changed, stripped of a `$` or dragged over. Just those cells have to be listed,
   with the figures that the small spreadsheet gives when the formula is put back.

@@ -123,7 +123,7 @@ spec fn is_answer(answer: Number?, operator: Operator, a: Int, b: Int) -> Bool {
     :power => if b % number.unit() == 0 {
       number.is_power(answer, a, b / number.unit())
     } else {
-      answer is none
+      number.has_fractional_edges(answer, a, b)
     }
     :equal => is_truth(answer, a == b)
     :not_equal => is_truth(answer, a != b)
@@ -177,7 +177,8 @@ fn divide(a: Number, b: Number) -> Value {
 
 fn power(base: Number, exponent: Number) -> Value {
   if base == number.zero and exponent < number.zero { fail Fault.division_by_zero }
-  fitted(number.power(base, number.to_whole(exponent) else fail Fault.bad_number))
+  whole = number.to_whole(exponent) else return fitted(number.fractional_power(base, exponent))
+  fitted(number.power(base, whole))
 }
 
 fn average(numbers: [Number]) -> Value {

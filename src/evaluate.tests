@@ -26,6 +26,18 @@ test "rounding" {
   expect shown("=ROUNDUP(-2.671,2.9)") == "-2.68"
 }
 
+// The figures are from Python's decimal module.
+test "fractional powers at the ends of the range" {
+  expect shown("=9999999999999.999999999999999999^0.999999999999999999")
+    == "9999999999999.999700663937910773"
+  expect shown("=1.000817^36599.999999999999999999") == "9573228304059.133028786261353455"
+  expect shown("=1E-18^-0.72") == "9120108393559.097421209594079187"
+  expect shown("=1E-18^1.01") == "0.000000000000000001"
+  expect shown(each("=1E-18^1.02", "=1E-18^36599.5", "=9E12^-36599.5", "=A3^0.5")) == "0"
+  expect shown(each("=1E-18^-36599.5", "=9E12^36599.5", "=1^-36600.5", "=0^36600.5")) == "#NUM!"
+  expect shown(each("=0^-36600.5", "=0^-36601")) == "#DIV/0!"
+}
+
 test "lists leave out text and blanks" {
   expect shown(each("=SUM(A1:A4)", "=SUM(A4:A1)", "=SUM(A1,A2,A3,-4)")) == "6"
   expect shown("=AVERAGE(A1:A4)") == "3"
@@ -47,7 +59,7 @@ test "conditions" {
 test "faults" {
   expect shown(each("=1/A3", "=0^-1", "=AVERAGE(A2:A3)")) == "#DIV/0!"
   expect shown(each("=A2+1", "=-A2", "=IF(A2,1,2)", "=AND(A2:A3)")) == "#VALUE!"
-  expect shown(each("=9e12+9e12", "=SUM(9e12,9e12)", "=1e7*1e7", "=2^0.5", "=2^99")) == "#NUM!"
+  expect shown(each("=9e12+9e12", "=SUM(9e12,9e12)", "=1e7*1e7", "=-2^0.5", "=2^99")) == "#NUM!"
   expect shown(each("=A5", "=SUM(A1:A5)", "=A5=A5", "=A5+1/0")) == "#N/A"
   expect shown("=#REF!*2") == "#REF!"
 }

@@ -179,15 +179,15 @@ fn raised(base: Integer, exponent: i128) -> Integer {
   quotient(above, below)
 }
 
-// Each binary digit of the exponent stands for a repeated square, or a repeated square root. They're
-// worked out to 150 places, which leaves no doubt about the eighteenth unless it's an exact half.
+// Each binary digit of the exponent stands for a repeated square, or a repeated square root.
+// They're worked out to 150 places, which leaves no doubt about the eighteenth unless it's an exact
+// half.
 fn raised_by_roots(base: Integer, exponent: i128) -> Integer {
   if base.sign() < 0 { fail Failed { code: "#NUM!" } }
   if base.is_zero() { return base }
 
   (unit, fine) = (Integer.from_i128(one), Integer.from_int(10).pow(150))
-  start =
-    if exponent > 0 { quotient(base.mul(fine), unit) } else { quotient(unit.mul(fine), base) }
+  start = if exponent > 0 { quotient(base.mul(fine), unit) } else { quotient(unit.mul(fine), base) }
   var product = copy fine, square = copy start, whole = exponent.abs() / one
   while whole > 0 {
     if square.compare(fine.mul(unit)) > 0 { fail Failed { code: "#NUM!" } }

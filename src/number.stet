@@ -2,6 +2,7 @@
 import big
 import decimal
 import ./numeral
+import ./real
 
 part proofs/number
 
@@ -163,6 +164,28 @@ pub fn power(base: Number, exponent: Int) -> Number? {
     nearest_big(grown.mul_int(units_in_one), scale)
   } else {
     nearest_big(scale.mul_int(units_in_one), grown)
+  }
+}
+
+// The true power, rounded once. One that's within 1E-30 of a half may be rounded either way.
+pub fn fractional_power(base: Number, exponent: Number) -> Number? {
+  claim has_fractional_edges(result, base.units, exponent.units)
+
+  if base < zero or exponent.units.abs() > i128(max_exponent) * units_in_one { return none }
+  if base == zero {
+    return if exponent > zero { zero } else { none }
+  }
+
+  found = real.power(base.units, exponent.units, units_in_one)
+  nearest_big(found.mul_int(units_in_one), real.one)
+}
+
+// The fractional powers that need no working out. The others are only tested.
+pub spec fn has_fractional_edges(answer: Number?, base: Int, exponent: Int) -> Bool {
+  if base < 0 or max(exponent, -exponent) > 36_600 * unit() or (base == 0 and exponent <= 0) {
+    answer is none
+  } else {
+    base > 0 or (answer is some(found) and found.units == 0)
   }
 }
 
