@@ -273,20 +273,31 @@ test "rounding a rate along the way doesn't move a pension or a pot" (seed: u64)
   )
 }
 
-// Most exponents are chosen to give an answer that's in range or just outside it, even if the base
-// is very near 1.
-test "any base to any fractional power gives the model's value" (seed: u64) {
-  var rng = random.new(seed)
+// Most exponents give an answer that's in range or just outside it, even if the base is very
+// near 1.
+fn expect_power(edit rng: Rng, fraction: i128, max_exponent: Int) {
   base = match rng.below(3) {
     0 => draw_amount(edit rng)
     1 => one + draw_digits(edit rng, rng.between(1, 18))
     else => one - draw_digits(edit rng, rng.between(1, 18))
   }
 
-  reach = (45.0 / (F64(base.abs()) / 1e18).ln().abs()).to_int_clamped(1, 36_601)
-  exponent = rng.between(-reach, reach) * one + max(1, draw_digits(edit rng, 18))
+  reach = (45.0 / (F64(base.abs()) / 1e18).ln().abs()).to_int_clamped(1, max_exponent)
+  exponent = rng.between(-reach, reach) * one + fraction
   term = Term.operation("^", :constant(:amount(base)), :constant(:amount(exponent)))
   expect shown_by("={typed(edit rng, term)}") == model.cell_answer(term, Map()).printed()
+}
+
+test "any base to any fractional power gives the model's value" (seed: u64) {
+  var rng = random.new(seed)
+  fraction = max(1, draw_digits(edit rng, 18))
+  expect_power(edit rng, fraction, 36_601)
+}
+
+// The model multiplies a whole power out, which is slow for a larger exponent.
+test "any base to a whole power gives the model's value" (seed: u64) {
+  var rng = random.new(seed)
+  expect_power(edit rng, 0, 600)
 }
 
 pub fn address(spot: Spot) -> Address { Address { row: spot.row, column: spot.column } }

@@ -1,6 +1,7 @@
 // Fixed-point numbers. An operation returns none if its answer doesn't fit.
 import big
 import decimal
+import ./bounds
 import ./numeral
 import ./real
 
@@ -9,8 +10,9 @@ part proofs/number
 pub const places = 18
 const units_in_one = 1_000_000_000_000_000_000
 
-// A number's size is below ten trillion.
-const max_units: i128 = 9_999_999_999_999_999_999_999_999_999_999
+// A number's size is below this.
+const size_limit = 10_000_000_000_000
+const max_units = i128(size_limit) * units_in_one - 1
 
 pub type Units = i128 where -max_units <= it <= max_units
 
@@ -22,8 +24,7 @@ pub Number is Ordered
 pub const zero = Number { units: 0 }
 pub const one = Number { units: units_in_one }
 
-// A power is worked out exactly, so its cost grows with the exponent. This allows for a century
-// of daily compounding.
+// This allows for a century of daily compounding.
 const max_exponent = 36_600
 
 // Reads an unsigned number such as 12, .5, 1E-5 or 3.5%. It's never rounded.
@@ -157,14 +158,24 @@ pub fn power(base: Number, exponent: Int) -> Number? {
   claim is_power(result, base.units, exponent)
 
   if not (-max_exponent <= exponent <= max_exponent) { return none }
+  if base == zero and exponent < 0 { return none }
 
-  grown = big.Integer.from_i128(base.units).pow(exponent.abs())
-  scale = big.Integer.from_int(units_in_one).pow(exponent.abs())
-  if exponent >= 0 {
-    nearest_big(grown.mul_int(units_in_one), scale)
-  } else {
-    nearest_big(scale.mul_int(units_in_one), grown)
-  }
+  size = base.units.abs()
+  (above, below) = if exponent >= 0 { (size, one.units) } else { (one.units, size) }
+  found =
+    try ratio_power(big.Integer.from_i128(above), big.Integer.from_i128(below), exponent.abs())
+  if base < zero and exponent % 2 != 0 { negate(found) } else { found }
+}
+
+// An exact power can have 600,000 digits. Close bounds nearly always round alike, and then it isn't
+// needed.
+fn ratio_power(above: big.Integer, below: big.Integer, count: Size) -> Number? {
+  scale = big.Integer.from_int(1).shl(256)
+  close = try bounds.of_power(above, below, count, scale, size_limit)
+  answer = nearest_big(close.low.mul_int(units_in_one), scale)
+  if answer == nearest_big(close.high.mul_int(units_in_one), scale) { return answer }
+
+  nearest_big(above.pow(count).mul_int(units_in_one), below.pow(count))
 }
 
 // The true power, rounded once. One that's within 1E-30 of a half may be rounded either way.

@@ -31,7 +31,16 @@ test "a power is rounded only once" {
   expect power(n("1.05"), 40) == n("7.039988712124646245")
   expect power(n("1.05"), -40) == n("0.14204568230027789")
   expect power(n("-2"), -3) == n("-0.125")
-  expect power(n("7"), 0) == one
+  expect power(each(n("7"), zero), 0) == one
+  expect power(n("1.000817"), 36_600) == n("9573228304059.133028794079487706")
+}
+
+test "a power that's exactly halfway rounds away from zero" {
+  expect power(n("0.5"), 19) == n("0.000001907348632813")
+
+  // Its bounds fall on either side of the half.
+  expect power(n("2621440"), -1) == n("0.000000381469726563")
+  expect power(n("-2621440"), -1) == n("-0.000000381469726563")
 }
 
 test "an answer that doesn't fit is none" {
