@@ -64,22 +64,28 @@ spec fn rounding_of(function: Function) -> Round? {
 
 fn Context.call(self, function: Function, arguments: [Formula]) -> Value {
   // These give the exact answer for their arguments, and an error only if there's none.
-  claim if function is :sum | :average and @numbers(arguments) returns amounts {
-    answer = if succeeds { amount_in(result) } else { none }
-    count = if function is :sum { 1 } else { amounts.size }
-    number.is_nearest(answer, amounts.sum(amount => amount.units), count)
+  claim every amounts: List<Number> {
+    if function is :sum | :average and @numbers(arguments) returns found and found == amounts {
+      answer = if succeeds { amount_in(result) } else { none }
+      count = if function is :sum { 1 } else { amounts.size }
+      number.is_nearest(answer, number.total_units(amounts), count)
+    }
   }
 
   claim if rounding_of(function) is some(rounding) and arguments.size == 2 {
     if @number(arguments[0]) returns amount and @number(arguments[1]) returns digits {
       answer = if succeeds { amount_in(result) } else { none }
-      number.is_rounded(answer, amount, digits.units / number.unit(), rounding)
+      number.is_rounded(answer, amount.units, digits.units / number.unit(), rounding)
     }
   }
 
   match function {
-    :sum => fitted(number.total_over(@numbers(arguments), 1))
-    :average => average(@numbers(arguments))
+    :sum | :average => {
+      numbers = @numbers(arguments)
+      proof number.equal_lists_total_alike(numbers)
+
+      if function is :sum { fitted(number.total_over(numbers, 1)) } else { average(numbers) }
+    }
     :least => :number(@numbers(arguments).min() else number.zero)
     :greatest => :number(@numbers(arguments).max() else number.zero)
     :all_true => truth(@conditions(arguments).all(holds => holds))
@@ -106,6 +112,14 @@ fn Context.choose(self, arguments: [Formula]) -> Value {
 }
 
 fn Context.round(self, arguments: [Formula], rounding: Round) -> Value {
+  claim if rounding is :half_up | :down | :up
+      and arguments.size == 2
+      and @number(arguments[0]) returns amount
+      and @number(arguments[1]) returns digits {
+    answer = if succeeds { amount_in(result) } else { none }
+    number.is_rounded(answer, amount.units, digits.units / number.unit(), rounding)
+  }
+
   fitted(number.round(@number(arguments[0]), number.whole_part(@number(arguments[1])), rounding))
 }
 

@@ -29,13 +29,14 @@ const max_exponent = 36_600
 
 // Reads an unsigned number such as 12, .5, 1E-5 or 3.5%. It's never rounded.
 pub fn parse(text: Str) -> Number? {
-  claim every number: Number {
-    (result == number)
-      == if text.strip_suffix("%") is some(percentage) {
-        fits(100 * number.units) and numeral.stands_for(percentage, 100 * number.units)
-      } else {
-        numeral.stands_for(text, number.units)
-      }
+  claim every units: Int {
+    if text.strip_suffix("%") is some(percentage) {
+      (result is some(found) and 100 * found.units == units)
+        == (fits(units) and numeral.stands_for(percentage, units) and units % 100 == 0)
+    } else {
+      (result is some(found) and found.units == units)
+        == (fits(units) and numeral.stands_for(text, units))
+    }
   }
 
   percentage = text.strip_suffix("%") else return Number { units: try numeral.read(text) }
@@ -46,7 +47,11 @@ pub fn parse(text: Str) -> Number? {
 pub fn show(number: Number) -> Text { decimal.text(number.units, places).without_trailing_zeros() }
 
 // Drops any fraction.
-pub fn whole_part(number: Number) -> Int { Int(number.units / units_in_one) }
+pub fn whole_part(number: Number) -> Int {
+  claim result == number.units / unit()
+
+  Int(number.units / units_in_one)
+}
 
 pub fn to_whole(number: Number) -> Int? {
   claim if result is some(whole) {
@@ -64,7 +69,7 @@ pub spec fn unit() -> Int { 1_000_000_000_000_000_000 }
 
 spec fn limit() -> Int { 10_000_000_000_000 * unit() }
 
-spec fn fits(units: Int) -> Bool { -limit() < units < limit() }
+pub spec fn fits(units: Int) -> Bool { -limit() < units < limit() }
 
 // Whether `answer` is the number of units nearest to `above / below`, where a half goes away from
 // zero. It's none only if that number doesn't fit, or if `below` is 0.
@@ -112,33 +117,33 @@ pub fn multiply(a: Number, b: Number) -> Number? {
 
   claim is_nearest(result, a.units * b.units, unit())
 
-  nearest(a.units, b.units, units_in_one)
+  nearest_big(wide(a).mul(wide(b)), wide(one))
 }
 
 pub fn divide(a: Number, b: Number) -> Number? {
   claim is_nearest(result, a.units * unit(), b.units)
 
-  nearest(a.units, units_in_one, b.units)
+  nearest_big(wide(a).mul(wide(one)), wide(b))
 }
+
+pub spec fn total_units(numbers: [Number]) -> Int { numbers.sum(number => number.units) }
 
 // The exact total, divided by `count`. Only the answer has to fit.
 pub fn total_over(numbers: [Number], count: Int) -> Number? {
-  claim is_nearest(result, numbers.sum(number => number.units), count)
+  claim is_nearest(result, total_units(numbers), count)
 
   // Ranges may overlap, so the total can outgrow even an i128.
   var total = big.Integer.from_int(0)
-  for number in numbers { total = total.add(big.Integer.from_i128(number.units)) }
+  for at, number in numbers {
+    invariant total.value() == total_units(numbers[..at])
+
+    total = total.add(wide(number))
+  }
+
   nearest_big(total, big.Integer.from_int(count))
 }
 
-fn nearest(a: Units, b: Units, below: Units) -> Number? {
-  claim is_nearest(result, a * b, below)
-
-  (top, bottom) = if below < 0 { (-a, -below) } else { (a, below) }
-  units = try top.mul_div(b, bottom, :half_up)
-  proof fitting_is_nearest(units, top * b, bottom, from_units(units))
-  from_units(units)
-}
+fn wide(number: Number) -> big.Integer { big.Integer.from_i128(number.units) }
 
 fn from_units(units: i128) -> Number? { Number { units: try Units.of(units) } }
 
@@ -158,22 +163,40 @@ pub fn power(base: Number, exponent: Int) -> Number? {
   claim is_power(result, base.units, exponent)
 
   if not (-max_exponent <= exponent <= max_exponent) { return none }
+  proof power_of_size(base.units, exponent.abs())
   if base == zero and exponent < 0 { return none }
 
   size = base.units.abs()
   (above, below) = if exponent >= 0 { (size, one.units) } else { (one.units, size) }
-  found =
-    try ratio_power(big.Integer.from_i128(above), big.Integer.from_i128(below), exponent.abs())
-  if base < zero and exponent % 2 != 0 { negate(found) } else { found }
+  found = ratio_power(big.Integer.from_i128(above), big.Integer.from_i128(below), exponent.abs())
+  proof nearest_is_symmetric(
+    found,
+    big.power(above, exponent.abs()) * unit(),
+    big.power(below, exponent.abs()),
+  )
+  if base < zero and exponent % 2 != 0 { negated(found) } else { found }
 }
+
+fn negated(answer: Number?) -> Number? { negate(try answer) }
 
 // An exact power can have 600,000 digits. Close bounds nearly always round alike, and then it isn't
 // needed.
 fn ratio_power(above: big.Integer, below: big.Integer, count: Size) -> Number? {
+  proved require above.value() >= 0, below.value() > 0
+  claim is_nearest(
+    result,
+    big.power(above.value(), count) * unit(),
+    big.power(below.value(), count),
+  )
+
   scale = big.Integer.from_int(1).shl(256)
   close = try bounds.of_power(above, below, count, scale, size_limit)
   answer = nearest_big(close.low.mul_int(units_in_one), scale)
-  if answer == nearest_big(close.high.mul_int(units_in_one), scale) { return answer }
+  if answer == nearest_big(close.high.mul_int(units_in_one), scale) {
+    spec top = big.power(above.value(), count)
+    proof nearest_between(answer, close, scale.value(), top, big.power(below.value(), count))
+    return answer
+  }
 
   nearest_big(above.pow(count).mul_int(units_in_one), below.pow(count))
 }
@@ -221,13 +244,14 @@ spec fn rounded_size(size: Int, step: Int, rounding: Round) -> Int {
   if goes_up { size - rest + step } else { size - rest }
 }
 
-// Whether `answer` is `number` rounded to `digits` places. It's none only if that doesn't fit.
-pub spec fn is_rounded(answer: Number?, number: Number, digits: Int, rounding: Round) -> Bool {
+// Whether `answer` is `exact` units rounded to `digits` places. It's none only if that doesn't fit.
+pub spec fn is_rounded(answer: Number?, exact: Int, digits: Int, rounding: Round) -> Bool {
+  opaque
   step = Int(10).power(18 - digits)  // This is 1 for eighteen places or more.
-  units = if number.units < 0 {
-    -rounded_size(-number.units, step, rounding)
+  units = if exact < 0 {
+    -rounded_size(-exact, step, rounding)
   } else {
-    rounded_size(number.units, step, rounding)
+    rounded_size(exact, step, rounding)
   }
 
   if answer is some(found) { found.units == units } else { not fits(units) }
@@ -235,7 +259,7 @@ pub spec fn is_rounded(answer: Number?, number: Number, digits: Int, rounding: R
 
 // A negative count of digits rounds to tens, hundreds and so on.
 pub fn round(number: Number, digits: Int, rounding: Round) -> Number? {
-  claim if rounding is :half_up | :down | :up { is_rounded(result, number, digits, rounding) }
+  claim if rounding is :half_up | :down | :up { is_rounded(result, number.units, digits, rounding) }
 
   // Rounding to pennies leaves whole pennies, and never gains or loses as much as one.
   claim if digits == 2 and result is some(rounded) {
@@ -255,7 +279,7 @@ pub fn round(number: Number, digits: Int, rounding: Round) -> Number? {
 
   steps = number.units.div_round(step, rounding) else panic("a step is at least 10")
   prove if rounding is :half_up | :down | :up {
-    is_rounded(from_units(steps * step), number, digits, rounding)
+    is_rounded(from_units(steps * step), number.units, digits, rounding)
   } by {
     steps_are_rounded(number, digits, step, steps, rounding)
   }

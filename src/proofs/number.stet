@@ -1,14 +1,45 @@
 // Lemmas for the claims about rounding.
 part of number
 
-// A rounded quotient settles `is_nearest`, whether or not it fits.
-proof fn fitting_is_nearest(quotient: Int, top: Int, bottom: Int, answer: Number?) {
-  require bottom > 0
-  require -bottom
-    < 2 * (if top < 0 { top - quotient * bottom } else { quotient * bottom - top })
-    <= bottom
-  require if answer is some(found) { found.units == quotient } else { not fits(quotient) }
-  claim is_nearest(answer, top, bottom) and is_nearest(answer, -top, -bottom)
+// What lies between two bounds that round alike rounds that way too.
+proof fn nearest_between(answer: Number?, close: bounds.Bounds, scale: Int, top: Int, bottom: Int) {
+  require scale > 0, bounds.encloses(close, scale, top, bottom)
+  require is_nearest(answer, close.low.value() * unit(), scale)
+  require is_nearest(answer, close.high.value() * unit(), scale)
+  claim is_nearest(answer, top * unit(), bottom)
+
+  prove top >= 0 and close.high.value() >= 0
+
+  spec units = if answer is some(found) { found.units } else { limit() }
+  prove (2 * units - 1) * scale <= 2 * unit() * close.low.value()
+  prove (2 * units - 1) * scale * bottom <= 2 * unit() * top * scale
+  prove (2 * units - 1) * bottom <= 2 * unit() * top
+  if answer is not none {
+    prove 2 * unit() * close.high.value() < (2 * units + 1) * scale
+    prove 2 * unit() * top * scale < (2 * units + 1) * scale * bottom
+    prove 2 * unit() * top < (2 * units + 1) * bottom
+  }
+}
+
+proof fn nearest_is_symmetric(answer: Number?, above: Int, below: Int) {
+  require below > 0, is_nearest(answer, above, below)
+  claim is_nearest(negated(answer), -above, below) and is_nearest(negated(answer), above, -below)
+}
+
+proof fn power_of_size(base: Int, count: Int) {
+  require count >= 0
+  claim if base < 0 {
+    big.power(base, count)
+      == if count % 2 == 0 { big.power(-base, count) } else { -big.power(-base, count) }
+  }
+
+  if count > 0 { power_of_size(base, count - 1) }
+}
+
+pub proof fn equal_lists_total_alike(numbers: [Number]) {
+  claim every same: [Number] {
+    if same == numbers { total_units(same) == total_units(numbers) }
+  }
 }
 
 spec fn is_count_of_steps(steps: Int, size: Int, step: Int, rounding: Round) -> Bool {
@@ -30,7 +61,7 @@ proof fn steps_are_rounded(number: Number, digits: Int, step: i128, steps: i128,
 
   claim every answer: Number? {
     if (if answer is some(found) { found.units == steps * step } else { not fits(steps * step) }) {
-      is_rounded(answer, number, digits, rounding)
+      is_rounded(answer, number.units, digits, rounding)
     }
   }
 
