@@ -130,3 +130,27 @@ test "half a year's interest runs down a loop, and its comment shows every digit
     expect run_command("translate -", input: typed) == CommandResult { stdout: listing }
   })
 }
+
+fn separator_refusal(cell: Str) -> CommandResult {
+  reason = "= follows a semicolon or a tab, but cells must be separated by commas"
+  CommandResult { exit_code: 1, stderr: "unsheet: {cell}: {reason}\n" }
+}
+
+test "an export with semicolons or tabs is refused at its first formula" with scenarios {
+  command = each("translate -", "values -")
+  with_tool(() => {
+    expect run_command(command, input: "Year;Pay\n2027;100\n2028;=B2*2\n2029;=B3*2\n")
+      == separator_refusal("A3")
+    expect run_command(command, input: "Year\tPay\n2027\t100\n=A2+1\t=B2*2\n=A3+1\t=B3*2\n")
+      == separator_refusal("A3")
+  })
+}
+
+test "a semicolon may be in a label, after an apostrophe or in a formula's text" with scenarios {
+  with_tool(() => {
+    expect_values(
+      `Paid; see note,'was;=B2*2,"=IF(1,""a;=b"",0)"`,
+      "Paid; see note,was;=B2*2,a;=b\n",
+    )
+  })
+}
