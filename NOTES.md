@@ -25,6 +25,8 @@
   beyond XFD1048576, a formula of more than 4,096 parts, or a circular reference, even in a branch
   of `IF` that isn't taken. A percentage has to fit before it's divided by 100, too. Broken CSV, and
   text that isn't UTF-8, are refused with their line, since their cells can't be read.
+- The refusal for `=` after a semicolon or a tab comes before that of any other cell, even an earlier
+  one. It applies to a tab at the start of a cell, and to quotes in a cell that isn't a formula.
 - A result that's too large is `#NUM!`, and so is a power whose exponent is beyond ±36,600. `0^0` is 1,
   and 0 to any negative power is `#DIV/0!`, even beyond that limit. `ROUND` drops any fraction from
   its count of digits.

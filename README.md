@@ -23,8 +23,11 @@ command line or an unreadable file, and 3 if output was lost.
 
 ## Sheets
 A sheet is a UTF-8 CSV file whose first cell is A1. Export it with formulas showing, and without
-number formats. As in any CSV, a cell that has a comma needs quotes: `"=ROUND(B7,2)"`. Semicolons
-and tabs don't separate cells, so check the export if the program begins with "0 formulas".
+number formats. As in any CSV, a cell that has a comma needs quotes: `"=ROUND(B7,2)"`.
+
+Semicolons and tabs don't separate cells. A sheet is refused if a cell has `=` straight after one of
+them, unless the cell begins with `'`, or that's in a formula's quoted text. Such an export with no
+formulas is still read as text, and this rule can't see a formula in the first column.
 
 | | |
 |-|-|

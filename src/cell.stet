@@ -15,6 +15,23 @@ pub fn parse(typed: Str, home: Address) -> Formula {
   parsed
 }
 
+// Whether `=` comes straight after a semicolon or a tab, as it does when they separate an export's
+// cells. Text after a leading `'`, and quoted text in a formula, may hold anything.
+pub fn hides_formula(typed: Str) -> Bool {
+  if typed.starts_with("'") { return false }
+
+  is_formula = typed.trim().starts_with("=")
+  var is_quoted = false
+  for at, byte in typed.bytes {
+    if is_formula and byte == '"' { is_quoted = not is_quoted }
+    if not is_quoted and byte == '=' and at > 0 and typed.bytes[at - 1] is ';' | '\t' {
+      return true
+    }
+  }
+
+  false
+}
+
 fn parse_constant(typed: Str) -> Value {
   text = typed.trim()
   if text.is_empty() { return :blank }

@@ -66,15 +66,20 @@ fn parse_cells(text: Str) -> Map<Address, Formula> {
   var reader = csv.reader_with_blank_lines(text, ',')
   rows = reader.read_all() catch e { fail Refusal { message: "{e}" } }
 
+  // This comes first, since the wrong separator also makes other cells unreadable.
+  for row_index, row in rows {
+    if row.find_where(typed_cell.hides_formula) is some(column_index) {
+      reason = "= follows a semicolon or a tab, but cells must be separated by commas"
+      fail Refusal { message: "{address_at(row_index, column_index)}: {reason}" }
+    }
+  }
+
   var cells = Map<Address, Formula>()
   for row_index, row in rows {
     for column_index, typed in row {
       if typed.is_blank() { continue }
-      if row_index >= grid.max_rows or column_index >= grid.max_columns {
-        fail Refusal { message: "row {row_index + 1} has a cell beyond XFD1048576" }
-      }
 
-      cell = Address { row: row_index + 1, column: column_index + 1 }
+      cell = address_at(row_index, column_index)
       cells[cell] = typed_cell.parse(typed, cell) catch e {
         fail Refusal { message: "{cell}: {e.message}" }
       }
@@ -82,6 +87,14 @@ fn parse_cells(text: Str) -> Map<Address, Formula> {
   }
 
   cells
+}
+
+fn address_at(row_index: Size, column_index: Size) -> Address {
+  if row_index >= grid.max_rows or column_index >= grid.max_columns {
+    fail Refusal { message: "row {row_index + 1} has a cell beyond XFD1048576" }
+  }
+
+  Address { row: row_index + 1, column: column_index + 1 }
 }
 
 fn calculation_order(cells: Map<Address, Formula>) -> List<Address> {
