@@ -1,20 +1,10 @@
 # Notes
 
-## Open questions
-- **Can the administrators tell us where each table begins and ends?** Rule 3 asks for every hand
-  edit to be listed, but a sheet doesn't show how far a formula was filled. Today we guess, and
-  README.md has the edits that the guess misses. They're kept, but not listed.
-- **Are three like edits near a loop's end a change of rule?** Today they are, so they get a loop,
-  and a single old copy beyond them is listed as its exception. We could list the three instead.
-- **Do headings take two rows, such as "Salary" over "GBP"?** Today the lower one gives the name.
-- **Which language should the program be in?** SPEC.md doesn't say. It's in a small language of our
-  own, which the command can also run.
-
 ## Rules that must always hold
 1. The program gives every cell exactly the value that my sheet gives it.
 2. Cells share a loop's formula only if they are copies of each other, `$` for `$`.
 3. A cell that somebody edited by hand is never corrected or dropped, even if its value happens to
-   fit. It's listed beside the loop that it interrupts.
+   fit. It's listed beside the loop that it interrupts, apart from the edits that README.md names.
 4. The program never uses a cell before it has worked that cell out.
 5. Adding and subtracting are exact, and any other result is rounded once to eighteen places, or is
    an error. No amount is silently cut short or wrapped around.

@@ -50,7 +50,8 @@ a moment for 480 months, but about 15 seconds and up to 1 GB for 14,600 days.
 
 ## Programs
 A program runs from top to bottom, and sets each cell once. You can change it and run it again. Its
-formulas are a sheet's, with names for references, and `//` starts a comment.
+formulas are a sheet's, with names for references, and `//` starts a comment. A heading of two rows,
+such as "Salary" over "GBP", takes its name from the lower one.
 
 | | |
 |-|-|

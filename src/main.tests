@@ -154,3 +154,10 @@ test "a semicolon may be in a label, after an apostrophe or in a formula's text"
     )
   })
 }
+
+test "a heading of two rows takes its name from the lower one" with scenarios {
+  with_tool(() => {
+    listing = run_command("translate -", input: "Salary\nGBP\n100\n=A3*2\n=A4*2\n").stdout
+    expect listing.contains("column gbp @ A")
+  })
+}
