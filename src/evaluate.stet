@@ -80,12 +80,8 @@ fn Context.call(self, function: Function, arguments: [Formula]) -> Value {
   }
 
   match function {
-    :sum | :average => {
-      numbers = @numbers(arguments)
-      proof number.equal_lists_total_alike(numbers)
-
-      if function is :sum { fitted(number.total_over(numbers, 1)) } else { average(numbers) }
-    }
+    :sum => fitted(number.total_over(@numbers(arguments), 1))
+    :average => average(@numbers(arguments))
     :least => :number(@numbers(arguments).min() else number.zero)
     :greatest => :number(@numbers(arguments).max() else number.zero)
     :all_true => truth(@conditions(arguments).all(holds => holds))

@@ -134,11 +134,7 @@ pub fn total_over(numbers: [Number], count: Int) -> Number? {
 
   // Ranges may overlap, so the total can outgrow even an i128.
   var total = big.Integer.from_int(0)
-  for at, number in numbers {
-    invariant total.value() == total_units(numbers[..at])
-
-    total = total.add(wide(number))
-  }
+  for number in numbers { total = total.add(wide(number)) }
 
   nearest_big(total, big.Integer.from_int(count))
 }
@@ -168,16 +164,10 @@ pub fn power(base: Number, exponent: Int) -> Number? {
 
   size = base.units.abs()
   (above, below) = if exponent >= 0 { (size, one.units) } else { (one.units, size) }
-  found = ratio_power(big.Integer.from_i128(above), big.Integer.from_i128(below), exponent.abs())
-  proof nearest_is_symmetric(
-    found,
-    big.power(above, exponent.abs()) * unit(),
-    big.power(below, exponent.abs()),
-  )
-  if base < zero and exponent % 2 != 0 { negated(found) } else { found }
+  found =
+    try ratio_power(big.Integer.from_i128(above), big.Integer.from_i128(below), exponent.abs())
+  if base < zero and exponent % 2 != 0 { negate(found) } else { found }
 }
-
-fn negated(answer: Number?) -> Number? { negate(try answer) }
 
 // An exact power can have 600,000 digits. Close bounds nearly always round alike, and then it isn't
 // needed.

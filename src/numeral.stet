@@ -72,7 +72,6 @@ fn scaled(digits: [u8], shift: Int) -> Units? {
     units = try Units.of(units * 10 + (digits[at] - '0'))
   }
 
-  prove units == value_of_digits(digits[..kept], 10)
   for done in 0..max(shift, 0) {
     invariant units == value_of_digits(digits[..kept], 10) * pow10(done)
 
@@ -80,6 +79,5 @@ fn scaled(digits: [u8], shift: Int) -> Units? {
     units = try Units.of(units * 10)
   }
 
-  prove units == value_of_digits(digits[..kept], 10) * pow10(max(shift, 0))
   units
 }

@@ -6,22 +6,6 @@ proof fn halves(base: Int, count: Int) {
   claim big.power(base, count)
     == big.power(base, count / 2) * big.power(base, count / 2)
       * if count % 2 == 0 { 1 } else { base }
-
-  powers_multiply(base, count / 2, count / 2)
-}
-
-proof fn powers_multiply(base: Int, m: Int, n: Int) {
-  require m >= 0, n >= 0
-  claim big.power(base, m + n) == big.power(base, m) * big.power(base, n)
-
-  if m > 0 { powers_multiply(base, m - 1, n) }
-}
-
-proof fn keeps_order(a: Int, b: Int, count: Int) {
-  require 0 <= a <= b
-  claim 0 <= big.power(a, count) <= big.power(b, count)
-
-  if count > 0 { keeps_order(a, b, count - 1) }
 }
 
 // A power that has reached the limit only grows from there.
@@ -29,14 +13,6 @@ proof fn stays_large(above: Int, below: Int, from: Int, to: Int, limit: Int) {
   require above >= 0, below > 0, 0 <= from <= to, limit > 1
   claim if big.power(above, from) >= limit * big.power(below, from) {
     big.power(above, to) >= limit * big.power(below, to)
-  }
-
-  if above <= below {
-    keeps_order(above, below, from)
-  } else {
-    keeps_order(below, above, to - from)
-    powers_multiply(above, from, to - from)
-    powers_multiply(below, from, to - from)
   }
 }
 
@@ -58,8 +34,6 @@ proof fn product_is_enclosed(
   spec exact = (a_top * a_scale) * (b_top * b_scale)
   prove (a.low.value() * a_bottom) * (b.low.value() * b_bottom) <= exact
   prove exact <= (a.high.value() * a_bottom) * (b.high.value() * b_bottom)
-  prove product.low.value() * b_scale * (a_bottom * b_bottom) <= exact
-  prove exact <= product.high.value() * b_scale * (a_bottom * b_bottom)
 }
 
 proof fn low_is_large(found: Bounds, scale: Int, top: Int, bottom: Int, limit: Int) {

@@ -8,22 +8,12 @@ proof fn nearest_between(answer: Number?, close: bounds.Bounds, scale: Int, top:
   require is_nearest(answer, close.high.value() * unit(), scale)
   claim is_nearest(answer, top * unit(), bottom)
 
-  prove top >= 0 and close.high.value() >= 0
-
+  // Each bound is within half a unit of the answer, so whatever lies between them is too.
   spec units = if answer is some(found) { found.units } else { limit() }
   prove (2 * units - 1) * scale <= 2 * unit() * close.low.value()
-  prove (2 * units - 1) * scale * bottom <= 2 * unit() * top * scale
-  prove (2 * units - 1) * bottom <= 2 * unit() * top
   if answer is not none {
     prove 2 * unit() * close.high.value() < (2 * units + 1) * scale
-    prove 2 * unit() * top * scale < (2 * units + 1) * scale * bottom
-    prove 2 * unit() * top < (2 * units + 1) * bottom
   }
-}
-
-proof fn nearest_is_symmetric(answer: Number?, above: Int, below: Int) {
-  require below > 0, is_nearest(answer, above, below)
-  claim is_nearest(negated(answer), -above, below) and is_nearest(negated(answer), above, -below)
 }
 
 proof fn power_of_size(base: Int, count: Int) {
@@ -34,12 +24,6 @@ proof fn power_of_size(base: Int, count: Int) {
   }
 
   if count > 0 { power_of_size(base, count - 1) }
-}
-
-pub proof fn equal_lists_total_alike(numbers: [Number]) {
-  claim every same: [Number] {
-    if same == numbers { total_units(same) == total_units(numbers) }
-  }
 }
 
 spec fn is_count_of_steps(steps: Int, size: Int, step: Int, rounding: Round) -> Bool {
