@@ -136,4 +136,5 @@ find a mistake in that code.
 - Where regions begin and end. Drawn tables, going down and across, have cells typed over, cleared,
   turned to text, changed, stripped of a `$` or dragged over. Just those cells have to be listed,
   with the figures that the small spreadsheet gives when the formula is put back.
+- Refusing an export with semicolons or tabs.
 - The names, the warnings, the other comments and the words of a refusal.
