@@ -1,14 +1,23 @@
 # Notes
 
+## Open questions
+- Which error should `INDEX` give when two rules apply, as in `INDEX(B2:C4,9,0)` or `INDEX(B2:C4,0)`?
+  For now a position below 1 comes first, so both are `#VALUE!`.
+- Does a banded search "read" its line when it's in a branch that isn't taken? For now it does, so a
+  key such as `M001` there gets a warning, as it would in a `SUM` in that branch.
+
 ## Rules that must always hold
 1. The program gives every cell exactly the value that my sheet gives it.
 2. Cells share a loop's formula only if they are copies of each other, `$` for `$`.
 3. A cell that somebody edited by hand is never corrected or dropped, even if its value happens to
    fit. It's listed beside the loop that it interrupts, apart from the edits that README.md names.
-4. The program never uses a cell before it has worked that cell out.
+4. The program never uses a cell before it has worked that cell out, and never reads a table before
+   working all of it out.
 5. Adding and subtracting are exact, and any other result is rounded once to eighteen places, or is
    an error. No amount is silently cut short or wrapped around.
 6. A sheet that can't be translated is refused, with the cell to look at. I never get half a program.
+7. A lookup gives exactly the entry that README.md's rules pick, and an error only where they call for
+   one. I never get a rate from the wrong band.
 
 ## Other rules
 - A sheet is refused for a formula that can't be read, a number that doesn't fit exactly, a cell
@@ -21,12 +30,19 @@
   and 0 to any negative power is `#DIV/0!`, even beyond that limit. `ROUND` drops any fraction from
   its count of digits.
 - Where errors meet, the leftmost wins. But an operator works out both of its sides before it objects
-  to text, so `"a"+1/0` is `#DIV/0!`.
+  to text, so `"a"+1/0` is `#DIV/0!`. A lookup does the same with its arguments. Text for a position
+  or a kind of search is then `#VALUE!`, even if another position is beyond the table.
+- A blank cell for `banded` or `type` is 0, so the search is exact. Neither drops its fraction. An
+  empty argument, as in `VLOOKUP(A2,D2:E5,2,)`, is refused.
 - A blank is 0 in arithmetic, and text is `#VALUE!`. Functions that take ranges leave out both.
   Comparisons give 1 or 0, ignore case, and put numbers before text.
 - An amount such as `£42,000` is text. The program begins with a warning for each such cell, and for
   each cell where an error begins. Other text that has a digit or starts with `#`, such as `CHF 42`
-  or `#NAME?`, gets a warning only if it's in a range.
+  or `#NAME?`, gets a warning only if it's in a range that isn't a table, or in the line of a banded
+  search.
+- In a formula with a lookup or `IFERROR`, an error begins there unless it was read from another cell.
+  In any other formula, it begins there unless a cell that the formula mentions has the same error.
+- An `IFERROR` hides nothing if it isn't reached: in a branch that isn't taken, or after an error.
 - Case, spaces and needless parentheses don't make formulas differ. `=5` is the same as a typed 5.
 - A region is two or more copies in one column or one row. A block of copies makes a region for each
   column, or for each row if it's wider than it's tall. Where two formulas compete for a cell, the
@@ -50,4 +66,6 @@
   none, it's `column_b`, `row_7` or the cell's address. A name that's taken gets `_2`, `_3` and so on.
 - Text gives a column no name if it's an exception, or if it and a figure in its row are under the
   same run of headings.
+- A table's range may take in its headings. Its other text gives no name. A corner that moves with its
+  loop is named along the loop, whichever way the table lies.
 - Printed values have no trailing zeros, and each row ends at its last filled cell.
