@@ -53,3 +53,9 @@ test "a formula can't be deep enough to overflow the stack" {
   expect complaint("={each("(", "-", "1+", "ABS(").repeat(5000)}1")
     == "the formula has more than 4096 parts"
 }
+
+test "a table has to be a range, and a lookup's other arguments can't be" {
+  expect complaint("=INDEX({each("A1", "7", "A:B", "#REF!", "IF(1,A1,A2)")},1)")
+    == "the table of INDEX must be a range, such as D2:E5"
+  expect complaint(each("=INDEX(A1:A2,B1:B2)", "=INDEX(A1:A2+1,1)", "=INDEX(A1:A2)")) != "accepted"
+}

@@ -2,6 +2,7 @@
 import unicode
 import ./formula { Formula, Function, Operator, Reference }
 import ./grid { Address, Area }
+import ./lookup
 import ./number { Number }
 import ./value { Fault, Value }
 
@@ -22,7 +23,7 @@ fn Context.value(self, written: Formula) -> Value {
   match written {
     :literal(constant) => unless_fault(constant)
     :cell(reference) => @cell(@locate(reference))
-    :range(_, _) => panic("the parser allows a range only as an argument of a function of lists")
+    :range(_, _) => panic("the parser allows a range only in a list, or as a table")
     :negate(operand) => :number(number.negate(@number(operand)))
     :binary(operator, left, right) => apply(operator, @value(left), @value(right))
     :call(function, arguments) => @call(function, arguments)
@@ -92,7 +93,22 @@ fn Context.call(self, function: Function, arguments: [Formula]) -> Value {
     :round => @round(arguments, :half_up)
     :round_down => @round(arguments, :down)
     :round_up => @round(arguments, :up)
+    :index => @index(arguments)
   }
+}
+
+fn Context.area(self, written: Formula) -> Area {
+  :range(from, to) = written else panic("the parser allows only a range as a table")
+  Area.between(@locate(from), @locate(to))
+}
+
+// Like an operator, a lookup works out all of its arguments before it objects to text.
+fn Context.index(self, arguments: [Formula]) -> Value {
+  given = arguments[1..].map(argument => @value(argument))
+  positions = given.map(position => number.whole_part(as_number(position)))
+  area = @area(arguments[0])
+  if positions is [row, column] { return @cell(lookup.cell_at(area, row, column)) }
+  @cell(lookup.nth_cell(area, positions[0]))
 }
 
 fn Context.conditions(self, arguments: [Formula]) -> List<Bool> {

@@ -24,20 +24,22 @@ pub table Operator | symbol: Str | precedence: Int {
   power            | "^"         | 4
 }
 
-// A function with no greatest count of arguments takes ranges too.
-pub table Function | word: Str   | fewest: Int | most: Int? {
-  sum              | "sum"       | 1           | none
-  average          | "average"   | 1           | none
-  least            | "min"       | 1           | none
-  greatest         | "max"       | 1           | none
-  all_true         | "and"       | 1           | none
-  any_true         | "or"        | 1           | none
-  opposite         | "not"       | 1           | 1
-  choose           | "if"        | 2           | 3
-  absolute         | "abs"       | 1           | 1
-  round            | "round"     | 2           | 2
-  round_down       | "rounddown" | 2           | 2
-  round_up         | "roundup"   | 2           | 2
+// A function with no greatest count of arguments takes ranges too. A lookup takes just one, its
+// table, as the argument at the index `table_at`.
+pub table Function | word: Str   | fewest: Int | most: Int? | table_at: Size? {
+  sum              | "sum"       | 1           | none       | none
+  average          | "average"   | 1           | none       | none
+  least            | "min"       | 1           | none       | none
+  greatest         | "max"       | 1           | none       | none
+  all_true         | "and"       | 1           | none       | none
+  any_true         | "or"        | 1           | none       | none
+  opposite         | "not"       | 1           | 1          | none
+  choose           | "if"        | 2           | 3          | none
+  absolute         | "abs"       | 1           | 1          | none
+  round            | "round"     | 2           | 2          | none
+  round_down       | "rounddown" | 2           | 2          | none
+  round_up         | "roundup"   | 2           | 2          | none
+  index            | "index"     | 2           | 3          | 0
 }
 
 pub type Formula =

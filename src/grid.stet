@@ -123,6 +123,22 @@ pub fn Area.has(self, cell: Address) -> Bool {
   @top <= cell.row <= @bottom and @left <= cell.column <= @right
 }
 
+// The area's first column going down, or its first row going across.
+pub fn Area.first_line(self, axis: Axis) -> Strip {
+  match axis {
+    :down => Strip { axis, line: @left, first: @top, last: @bottom }
+    :across => Strip { axis, line: @top, first: @left, last: @right }
+  }
+}
+
+pub fn Area.length(self, axis: Axis) -> Int { @first_line(axis).length() }
+
+// Returns none unless the area is one row or one column.
+pub fn Area.as_strip(self) -> Strip? {
+  if @top == @bottom { return @first_line(:across) }
+  if @left == @right { @first_line(:down) } else { none }
+}
+
 // The keys of `cells` that are in the area, in reading order.
 pub fn Area.filled<T>(self, cells: Map<Address, T>) -> List<Address> {
   // A range takes in each of its filled cells, and no other.

@@ -94,7 +94,12 @@ fn read_arguments(
   input.expect_token("(")
   var arguments = List<Formula>()
   loop {
-    range = if function.most is none { eat_range(edit input, reference) } else { none }
+    is_table = function.table_at == arguments.size
+    range = if is_table or function.most is none { eat_range(edit input, reference) } else { none }
+    if is_table and range is none {
+      fail input.error("the table of {function.word.upper_ascii()} must be a range, such as D2:E5")
+    }
+
     arguments.push(range else read_operation(edit input, edit operands, 1, reference))
     if not input.eat_token(",") { break }
   }

@@ -22,8 +22,12 @@ const keywords = [
   "blank", "col", "column", "data", "end", "except", "false", "for", "loop", "row", "true",
 ]
 
+// Programs used these as names before they were functions, and still may.
+const shared_words = ["index"]
+
 pub fn is_reserved(word: Str) -> Bool {
-  keywords.has(word) or Function.all.any(function => function.word == word)
+  keywords.has(word)
+    or (Function.all.any(function => function.word == word) and not shared_words.has(word))
 }
 
 pub fn is_name_char(c: Char) -> Bool {
@@ -229,6 +233,8 @@ fn Reader.read_cell(self, edit input: Scanner) -> Address {
 // B2, name, name[7] or name[row - 1]
 fn Reader.read_reference(self, edit input: Scanner, loop_axis: Axis?) -> Reference? {
   word = read_word(edit input)
+  if is_call(word, input) { return none }
+
   match @names.get(word) else Meaning.cell(try as_address(word)) {
     :cell(cell) => Reference { row: :fixed(cell.row), column: :fixed(cell.column) }
     :line(axis, line) => {
@@ -242,6 +248,12 @@ fn Reader.read_reference(self, edit input: Scanner, loop_axis: Axis?) -> Referen
       }
     }
   }
+}
+
+// A word that may be a name or a function is the function if a parenthesis comes next.
+fn is_call(word: Str, input: Scanner) -> Bool {
+  var ahead = copy input
+  ahead.eat_token("(") and shared_words.has(word.lower_ascii())
 }
 
 fn read_index(edit input: Scanner, axis: Axis, loop_axis: Axis?) -> Index {

@@ -46,3 +46,12 @@ test "mistakes are reported with their line" {
   expect output("{start} a[row] = 1 except b[1] = 2 end")
     == "line 2: the formula above doesn't set B1"
 }
+
+test "a lookup's word may also be a name" {
+  expect output("index @ A1 = 1  B1 = index (A1:A2, index) + index") == "1,2\n"
+  expect output("column Index @ C  Index[1] = 7  A1 = Index(Index[1]:Index[2], 1)") == "7,,7\n"
+}
+
+test "a table can't be read until all of it is set" {
+  expect output("B1 = 1  A1 = index(B1:B2, 1)  B2 = 2") == "A1 uses B2 before it's set"
+}
