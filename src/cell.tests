@@ -39,7 +39,7 @@ test "constants" {
 
 test "mistakes are explained" {
   expect complaint("=1+") == "expected a number, a cell or a function"
-  expect complaint("=VLOOKUP(A1,B1:C9,2)") == "VLOOKUP isn't a known cell or function"
+  expect complaint("=XLOOKUP(A1,B1:C9,2)") == "XLOOKUP isn't a known cell or function"
   expect complaint("=ROUND(1)") == "ROUND can't take 1 argument"
   expect complaint("=SUM(A1:)") == "expected a cell after the colon"
   expect complaint(`="a`) == "a quote is never closed"

@@ -1,8 +1,8 @@
 // What a formula means.
 import unicode
 import ./formula { Formula, Function, Operator, Reference }
-import ./grid { Address, Area }
-import ./lookup
+import ./grid { Address, Area, Axis }
+import ./lookup { Search }
 import ./number { Number }
 import ./value { Fault, Value }
 
@@ -94,6 +94,8 @@ fn Context.call(self, function: Function, arguments: [Formula]) -> Value {
     :round_down => @round(arguments, :down)
     :round_up => @round(arguments, :up)
     :index => @index(arguments)
+    :position => @position(arguments)
+    :lookup_down | :lookup_across => @look_up(function, arguments)
   }
 }
 
@@ -109,6 +111,30 @@ fn Context.index(self, arguments: [Formula]) -> Value {
   area = @area(arguments[0])
   if positions is [row, column] { return @cell(lookup.cell_at(area, row, column)) }
   @cell(lookup.nth_cell(area, positions[0]))
+}
+
+fn Context.position(self, arguments: [Formula]) -> Value {
+  key = @value(arguments[0])
+  search = @search(:position, arguments)
+  line = @area(arguments[1]).as_strip() else fail Fault.not_available
+  :number(Number { units: number.one.units * lookup.find(key, line, search, @values) })
+}
+
+fn Context.look_up(self, function: Function, arguments: [Formula]) -> Value {
+  key = @value(arguments[0])
+  given = @value(arguments[2])
+  search = @search(function, arguments)
+  nth = number.whole_part(as_number(given))
+  axis: Axis = if function is :lookup_down { :down } else { :across }
+  @cell(lookup.cell_for(key, @area(arguments[1]), axis, nth, search, @values))
+}
+
+// The last argument says how to search, and may be omitted.
+fn Context.search(self, function: Function, arguments: [Formula]) -> Search {
+  written = arguments.get(function.fewest) else return :rising
+  kind = @number(written)
+  if kind == number.zero { return :exact }
+  if function is :position and kind < number.zero { :falling } else { :rising }
 }
 
 fn Context.conditions(self, arguments: [Formula]) -> List<Bool> {

@@ -40,6 +40,9 @@ pub table Function | word: Str   | fewest: Int | most: Int? | table_at: Size? {
   round_down       | "rounddown" | 2           | 2          | none
   round_up         | "roundup"   | 2           | 2          | none
   index            | "index"     | 2           | 3          | 0
+  position         | "match"     | 2           | 3          | 1
+  lookup_down      | "vlookup"   | 3           | 4          | 1
+  lookup_across    | "hlookup"   | 3           | 4          | 1
 }
 
 pub type Formula =

@@ -93,6 +93,8 @@ pub fn Strip.end(self) -> Address { @at(@last) }
 
 pub fn Strip.cells(self) -> List<Address> { List.filled_by(@length(), step => @at(@first + step)) }
 
+pub fn Strip.area(self) -> Area { Area.between(@start(), @end()) }
+
 // Whether two strips along the same axis share a cell.
 pub fn Strip.overlaps(self, other: Strip) -> Bool {
   require @axis == other.axis

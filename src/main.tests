@@ -161,3 +161,62 @@ test "a heading of two rows takes its name from the lower one" with scenarios {
     expect listing.contains("column gbp @ A")
   })
 }
+
+test "a banded search takes the last band that the key has reached" with scenarios {
+  typed = """
+    Age from,Rate,Muddled,Broken,Falling
+    18,5%,18,18,55
+    30,7%,45,=1/0,45
+    30,8%,30,45,30
+
+    55,12%,55,55,18
+    Bands,"=VLOOKUP(17,A1:B6,2)","=VLOOKUP(18,A1:B6,2)","=VLOOKUP(29.99,A1:B6,2,TRUE)","=VLOOKUP(30,A1:B6,2)","=VLOOKUP(99,A1:E6,2.9)"
+    Positions,"=MATCH(54,A1:A6)","=MATCH(31,E1:E6,-1)","=MATCH(56,E1:E6,-1)","=MATCH(30,A1:B6)"
+    Bad tables,"=MATCH(20,C1:C6)","=MATCH(30,C1:C6,0)","=MATCH(50,D1:D6)","=MATCH(45,D1:D6,0)"
+    Bad columns,"=VLOOKUP(17,A1:B6,3)","=VLOOKUP(30,A1:B6,0)","=VLOOKUP(1/0,A1:B6,3)"
+    """
+  shown = """
+    Age from,Rate,Muddled,Broken,Falling
+    18,0.05,18,18,55
+    30,0.07,45,#DIV/0!,45
+    30,0.08,30,45,30
+
+    55,0.12,55,55,18
+    Bands,#N/A,0.05,0.05,0.08,0.12
+    Positions,4,3,#N/A,#N/A
+    Bad tables,#N/A,4,#DIV/0!,4
+    Bad columns,#REF!,#VALUE!,#DIV/0!
+
+    """
+  with_tool(() => expect_values(typed, shown))
+}
+
+test "INDEX and MATCH find a factor by its row and its column" with scenarios {
+  typed = """
+    Age,Single,Joint
+    55,24.5,27.1
+    60,21.8,24.6
+    65,18.9,21.7
+    Pension,"=ROUND(250000/INDEX(B2:C4,MATCH(62,A2:A4),MATCH(""joint"",B1:C1,0)),2)","=HLOOKUP(""Single"",B1:C4,4,FALSE)"
+    One position,"=INDEX(A2:A4,3)","=INDEX(A1:C1,3)","=INDEX(B2:C4,2)"
+    Edges,"=INDEX(B2:C4,3.9,2)","=INDEX(B2:C4,4,1)","=INDEX(B2:C4,0,1)","=INDEX(A2:A4,""x"")"
+    """
+  shown = """
+    Age,Single,Joint
+    55,24.5,27.1
+    60,21.8,24.6
+    65,18.9,21.7
+    Pension,10162.6,18.9
+    One position,65,Joint,#REF!
+    Edges,21.7,#REF!,#VALUE!,#VALUE!
+
+    """
+  with_tool(() => expect_values(typed, shown))
+}
+
+test "a lookup in its own table is circular, even if it fetches another cell" with scenarios {
+  with_tool(() => {
+    expect run_command("translate -", input: "18,5%\n30,\"=VLOOKUP(20,A1:B2,2)\"\n")
+      == CommandResult { exit_code: 1, stderr: "unsheet: circular reference: B2 -> B2\n" }
+  })
+}
