@@ -89,6 +89,7 @@ fn Context.call(self, function: Function, arguments: [Formula]) -> Value {
     :any_true => truth(@conditions(arguments).has(true))
     :opposite => truth(@number(arguments[0]) == number.zero)
     :choose => @choose(arguments)
+    :if_error => @value(arguments[0]) catch _ { @value(arguments[1]) }
     :absolute => absolute(@number(arguments[0]))
     :round => @round(arguments, :half_up)
     :round_down => @round(arguments, :down)

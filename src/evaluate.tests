@@ -63,3 +63,9 @@ test "faults" {
   expect shown(each("=A5", "=SUM(A1:A5)", "=A5=A5", "=A5+1/0")) == "#N/A"
   expect shown("=#REF!*2") == "#REF!"
 }
+
+test "IFERROR gives its first argument, unless that's an error" {
+  expect shown(each("=IFERROR(A2,1/0)", "=IFERROR(A5,A2)", "=IFERROR(A2+1,A2)")) == "Pay"
+  expect shown(`=IFERROR(A3,7)=""`) == "1"
+  expect shown("=IFERROR(1/0,A5)") == "#N/A"
+}

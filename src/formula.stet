@@ -35,6 +35,7 @@ pub table Function | word: Str   | fewest: Int | most: Int? | table_at: Size? {
   any_true         | "or"        | 1           | none       | none
   opposite         | "not"       | 1           | 1          | none
   choose           | "if"        | 2           | 3          | none
+  if_error         | "iferror"   | 2           | 2          | none
   absolute         | "abs"       | 1           | 1          | none
   round            | "round"     | 2           | 2          | none
   round_down       | "rounddown" | 2           | 2          | none

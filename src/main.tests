@@ -220,3 +220,40 @@ test "a lookup in its own table is circular, even if it fetches another cell" wi
       == CommandResult { exit_code: 1, stderr: "unsheet: circular reference: B2 -> B2\n" }
   })
 }
+
+test "an exact search takes the first equal entry, and IFERROR catches a failure" with scenarios {
+  typed = """
+    Staff,5%
+    Manager,8%
+    MANAGER,9%
+    '7,1%
+    Casual
+    Director,=1/0
+    0,none
+    Found,"=VLOOKUP(""manager"",A1:B7,2,FALSE)","=VLOOKUP(""7"",A1:B7,2,0)","=VLOOKUP(""Casual"",A1:B7,2,0)","=VLOOKUP(""Casual"",A1:B7,2,0)=""""","=VLOOKUP(Z1,A1:B7,2,0)"
+    Errors,"=VLOOKUP(7,A1:B7,2,0)","=VLOOKUP(""Man*"",A1:B7,2,0)","=VLOOKUP(""Director"",A1:B7,2,0)"
+    Caught,"=IFERROR(B9,""no rate"")","=IFERROR(B8,1/0)","=IFERROR(A1*2,B9)"
+    """
+  shown = """
+    Staff,0.05
+    Manager,0.08
+    MANAGER,0.09
+    7,0.01
+    Casual
+    Director,#DIV/0!
+    0,none
+    Found,0.08,0.01,0,1,none
+    Errors,#N/A,#N/A,#DIV/0!
+    Caught,no rate,0.08,#N/A
+
+    """
+  with_tool(() => expect_values(typed, shown))
+}
+
+test "a table that isn't a range is refused, even inside IFERROR" with scenarios {
+  reason = "the table of VLOOKUP must be a range, such as D2:E5"
+  with_tool(() => {
+    expect run_command("translate -", input: "18,5%\nRate,\"=IFERROR(VLOOKUP(20,A1,1),0)\"\n")
+      == CommandResult { exit_code: 1, stderr: "unsheet: B2: {reason}\n" }
+  })
+}

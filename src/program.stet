@@ -23,7 +23,7 @@ const keywords = [
 ]
 
 // Programs used these as names before they were functions, and still may.
-const shared_words = ["hlookup", "index", "match", "vlookup"]
+const shared_words = ["hlookup", "iferror", "index", "match", "vlookup"]
 
 pub fn is_reserved(word: Str) -> Bool {
   keywords.has(word)
