@@ -61,7 +61,7 @@ fn draw_term(edit rng: Rng, home: Spot, depth: Int) -> Term {
   }
 
   first = draw_term(edit rng, home, depth - 1)
-  match rng.below(16) {
+  match rng.below(19) {
     0 => if first is :constant(_) { first } else { :minus(first) }
     1 | 2 => {
       fraction: i128 = match rng.below(10) {
@@ -79,6 +79,12 @@ fn draw_term(edit rng: Rng, home: Spot, depth: Int) -> Term {
     10 | 11 => {
       digits = if rng.below(8) == 0 { draw_amount(edit rng) } else { rng.between(-3, 19) * one }
       :function(pick(edit rng, "ROUND ROUNDUP ROUNDDOWN"), [first, :constant(:amount(digits))])
+    }
+    12 => :function("IFERROR", [first, draw_term(edit rng, home, depth - 1)])
+    13 | 14 => {
+      from = draw_near(edit rng, home)
+      range = Term.range(from, draw_near(edit rng, from.spot))
+      draw_lookup(edit rng, first, range)
     }
     else => draw_call(edit rng, home, depth - 1, first)
   }
@@ -98,6 +104,27 @@ fn draw_call(edit rng: Rng, home: Spot, depth: Int, first: Term) -> Term {
     terms[rng.below(terms.size)] = :range(from, draw_near(edit rng, from.spot))
   }
 
+  :function(name, terms)
+}
+
+// A position, or a kind of search. It's mostly a whole number from `low` to `high`.
+fn draw_setting(edit rng: Rng, low: Int, high: Int) -> Term {
+  match rng.below(12) {
+    0 => draw_constant(edit rng)
+    1 => :constant(:amount(rng.between(-3, 9) * one / 2))
+    else => :constant(:amount(rng.between(low, high) * one))
+  }
+}
+
+fn draw_lookup(edit rng: Rng, key: Term, range: Term) -> Term {
+  name = pick(edit rng, "INDEX MATCH VLOOKUP HLOOKUP")
+  var terms: List<Term> = match name {
+    "INDEX" => [range, key, draw_setting(edit rng, 1, 2)]
+    "MATCH" => [key, range, draw_setting(edit rng, -1, 1)]
+    else => [key, range, draw_setting(edit rng, 1, 2), draw_setting(edit rng, 0, 1)]
+  }
+
+  if rng.below(4) == 0 { _ = terms.pop() }
   :function(name, terms)
 }
 
@@ -234,15 +261,66 @@ fn draw_sheet(edit rng: Rng) -> Cells {
   cells
 }
 
-test "the sheet and its program both give the model's values" (seed: u64) {
-  var rng = random.new(seed)
-  cells = draw_sheet(edit rng)
+fn expect_model_values(edit rng: Rng, cells: Cells) {
   answers = model.calculate(cells) else panic("a drawn sheet has no cycle")
   expected = as_csv(answers.map((spot, shown) => (spot, shown.printed())))
 
   source = Sheet.parse(typed_sheet(edit rng, cells))
   expect sheet.to_csv(source.values) == expected
   expect sheet.to_csv(program.run(program.parse(translate.translate(source)))) == expected
+}
+
+test "the sheet and its program both give the model's values" (seed: u64) {
+  var rng = random.new(seed)
+  cells = draw_sheet(edit rng)
+  expect_model_values(edit rng, cells)
+}
+
+// A number or a letter that's about this far up its order, or now and then a blank or an error.
+fn draw_entry(edit rng: Rng, edit cells: Cells, spot: Spot, height: Int) {
+  step = height + rng.below(2)
+  cells[spot] = :constant(match rng.below(30) {
+    0..=2 => return
+    3 => Shown.error(pick(edit rng, "#DIV/0! #NUM! #N/A"))
+    4..=12 => :words(in_any_case(edit rng, "{Char(u8(step) + 'A')}"))
+    else => :amount(step * one)
+  })
+}
+
+// A table that rises, or falls, both down and across, apart from a few of its entries.
+fn draw_bands(edit rng: Rng) -> Cells {
+  var cells = Cells()
+  is_falling = rng.below(3) == 0
+  for row in 1..=side {
+    for column in 1..=side {
+      usual = if is_falling { 2 * side - row - column } else { row + column - 2 }
+      height = if rng.below(15) == 0 { rng.below(2 * side) } else { usual }
+      draw_entry(edit rng, edit cells, Spot { row, column }, height)
+    }
+  }
+
+  cells
+}
+
+test "lookups in bands with ties, gaps, text and errors give the model's values" (seed: u64) {
+  var rng = random.new(seed)
+  var cells = draw_bands(edit rng)
+  for row in 10..70 {
+    key = Spot { row, column: 1 }
+    draw_entry(edit rng, edit cells, key, rng.below(9))
+
+    from = Spot { row: rng.between(1, 3), column: rng.between(1, 3) }
+    to = Spot {
+      row: if rng.below(3) == 0 { from.row } else { rng.between(1, side + 1) },
+      column: if rng.below(3) == 0 { from.column } else { rng.between(1, side + 1) },
+    }
+
+    marks = [key, from, to].map(spot => draw_mark(edit rng, spot))
+    cells[Spot { row, column: 2 }] =
+      draw_lookup(edit rng, :mark(marks[0]), :range(marks[1], marks[2]))
+  }
+
+  expect_model_values(edit rng, cells)
 }
 
 fn shown_by(formula: Str) -> Text {

@@ -96,7 +96,7 @@ fn answer(term: Term, answers: Answers) -> Shown fails Failed {
   found: Shown = match term {
     :constant(shown) => shown
     :mark(mark) => answers.get(mark.spot) else :nothing
-    :range(_, _) => panic("a range is only drawn in a list")
+    :range(_, _) => panic("a range is only drawn in a list, or as a table")
     :minus(inner) => :amount(fitted(figure(answer(inner, answers)).neg()))
     :operation(symbol, left, right) =>
       :amount(operate(symbol, answer(left, answers), answer(right, answers)))
@@ -104,6 +104,9 @@ fn answer(term: Term, answers: Answers) -> Shown fails Failed {
       chosen = if figure(answer(terms[0], answers)).is_zero() { 2 } else { 1 }
       if chosen < terms.size { answer(terms[chosen], answers) } else { :amount(0) }
     }
+    :function("IFERROR", terms) => answer(terms[0], answers) catch _ { answer(terms[1], answers) }
+    :function(name, terms) if name is "INDEX" | "MATCH" | "VLOOKUP" | "HLOOKUP" =>
+      looked_up(name, terms, answers)
     :function(name, terms) => :amount(
       if takes_list(name) {
         of_list(name, listed(terms, answers))
@@ -256,6 +259,63 @@ fn of_figures(name: Str, figures: [Integer]) -> i128 {
   whole = Integer.parse_decimal(kept) else panic("they're digits")
   scale = Integer.from_int(10).pow(struck).mul_int(figures[0].sign())
   fitted(whole.add_int(if carries { 1 } else { 0 }).mul(scale))
+}
+
+fn looked_up(name: Str, terms: [Term], answers: Answers) -> Shown fails Failed {
+  given = terms.filter(term => term is not :range(_, _)).map(term => answer(term, answers))
+  spots = terms[if name == "INDEX" { 0 } else { 1 }].mentions()
+  rows = spots
+    .group_by(spot => if name == "HLOOKUP" { spot.column } else { spot.row })
+    .map((_, row) => row.map(spot => answers.get(spot) else Shown.nothing))
+  is_line = rows.size == 1 or rows[0].size == 1
+
+  if name == "INDEX" {
+    positions = given.map(shown => counted(shown))
+    if positions is [row, column] { return nth(nth(rows, row), column) }
+    if not is_line { fail Failed { code: "#REF!" } }
+    return nth(rows.flat_map(row => row), positions[0])
+  }
+
+  if name == "MATCH" {
+    direction = figure(given.get(1) else :amount(one)).sign()
+    if not is_line { fail Failed { code: "#N/A" } }
+    return :amount(searched(given[0], rows.flat_map(row => row), direction) * one)
+  }
+
+  direction = figure(given.get(2) else :amount(one)).sign().abs()
+  fetched = rows.map(row => nth(row, counted(given[1])))
+  nth(fetched, searched(given[0], rows.map(row => row[0]), direction))
+}
+
+fn counted(shown: Shown) -> Int {
+  units = fitted(figure(shown))
+  if units < one { fail Failed { code: "#VALUE!" } }
+  Int(units / one)
+}
+
+fn nth<T: Copy>(items: [T], position: Int) -> T {
+  items.get(position - 1) else fail Failed { code: "#REF!" }
+}
+
+// The direction is 1 for rising bands, -1 for falling ones and 0 for an exact search.
+fn searched(sought: Shown, line: [Shown], direction: Int) -> Int {
+  key = rank(sought, :nothing)
+  var ranks = List<(Bool, i128, Text)>(), hits = List<Int>()
+  for index, entry in line {
+    if direction != 0 and entry is :error(code) { fail Failed { code } }
+    own = rank(entry, :nothing)
+    if entry is :nothing | :error(_) or own.0 != key.0 { continue }
+
+    ranks.push(own)
+    if own == key or direction == (if own < key { 1 } else { -1 }) { hits.push(index + 1) }
+  }
+
+  if direction < 0 { ranks.reverse() }
+  if hits.is_empty() or (direction != 0 and ranks != ranks.sorted()) {
+    fail Failed { code: "#N/A" }
+  }
+
+  hits[if direction == 0 { 0 } else { hits.size - 1 }]
 }
 
 pub fn Shown.printed(self) -> Text {
