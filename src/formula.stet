@@ -109,3 +109,26 @@ pub fn Formula.references(self) -> List<Reference> {
 pub fn Formula.areas(self, home: Address) -> List<Area> {
   @corners().filter_map(((from, to)) => Area.between(try from.resolve(home), try to.resolve(home)))
 }
+
+pub data Call { function: Function, arguments: [Formula] }
+
+// The calls in the formula, at any depth.
+pub fn Formula.calls(self) -> List<Call> {
+  match self {
+    :literal(_) | :cell(_) | :range(_, _) => []
+    :negate(operand) => operand.calls()
+    :binary(_, left, right) => left.calls() + right.calls()
+    :call(function, arguments) =>
+      [Call { function, arguments }] + arguments.flat_map(argument => argument.calls())
+  }
+}
+
+pub fn Formula.lookups(self) -> List<Call> {
+  @calls().filter(call => call.function.table_at is not none)
+}
+
+pub fn Call.table_corners(self) -> [Reference; 2] {
+  at = @function.table_at else panic("only a lookup has a table")
+  :range(from, to) = @arguments[at] else panic("the parser allows only a range as a table")
+  [from, to]
+}

@@ -257,3 +257,85 @@ test "a table that isn't a range is refused, even inside IFERROR" with scenarios
       == CommandResult { exit_code: 1, stderr: "unsheet: B2: {reason}\n" }
   })
 }
+
+test "copied lookups make a loop, which comes after all of its table" with scenarios {
+  typed = """
+    Age,Rate,,Age from,Band rate
+    28,"=VLOOKUP(A2,$D$2:$E$5,2)",,18,5%
+    =A2+5,"=VLOOKUP(A3,$D$2:$E$5,2)",,30,=E2+2%
+    =A3+5,10%,,40,=E3+2%
+    =A4+5,"=VLOOKUP(A5,$D$2:$E$5,2)",,50,=E4+2%
+    =A5+5,"=VLOOKUP(A6,$D$2:$E$5,2)"
+    =A6+5,"=VLOOKUP(A7,$D$2:$E$4,2)"
+    =A7+5,"=VLOOKUP(A8,$D$2:$E$5,2)"
+    =A8+5,"=VLOOKUP(A9,$D$2:$E$5,2)"
+    """
+  listing = """
+    // 17 formulas, 3 copied regions, 2 exceptions
+
+    column age @ A
+    column rate @ B
+    column age_from @ D
+    column band_rate @ E
+
+    data A1:B1 = "Age", "Rate"
+    data D1:E1 = "Age from", "Band rate"
+
+    age[2] = 28
+    data age_from[2]:age_from[5] = 18, 30, 40, 50
+    band_rate[2] = 0.05
+
+    loop band_rate: row 3 to 5
+      band_rate[row] = band_rate[row - 1] + 0.02  // running value
+    end
+
+    loop age: row 3 to 9
+      age[row] = age[row - 1] + 5  // running value
+    end
+
+    loop rate: row 2 to 9
+      rate[row] = vlookup(age[row], age_from[2]:band_rate[5], 2)
+        except rate[4] = 0.1  // B4: typed in; the loop would give 0.07
+        except rate[7] = vlookup(age[7], age_from[2]:band_rate[4], 2)  // B7: another formula, giving 0.09; the loop would give 0.11
+    end
+
+    """
+  with_tool(() => {
+    expect run_command("translate -", input: typed) == CommandResult { stdout: listing }
+  })
+}
+
+test "Index and Match still name their columns" with scenarios {
+  typed = """
+    Index,Pay,Match
+    100,99,"=INDEX($A$2:$A$4,MATCH(B2,$A$2:$A$4))"
+    =A2*1.03,104,"=INDEX($A$2:$A$4,MATCH(B3,$A$2:$A$4))"
+    =A3*1.03,110,"=INDEX($A$2:$A$4,MATCH(B4,$A$2:$A$4))"
+    """
+  listing = """
+    // 5 formulas, 2 copied regions, 0 exceptions
+
+    // Warning: C2 gives #N/A
+
+    column index @ A
+    column pay @ B
+    column match @ C
+
+    data A1:C1 = "Index", "Pay", "Match"
+
+    index[2] = 100
+    data pay[2]:pay[4] = 99, 104, 110
+
+    loop index: row 3 to 4
+      index[row] = index[row - 1] * 1.03  // running value
+    end
+
+    loop match: row 2 to 4
+      match[row] = index(index[2]:index[4], match(pay[row], index[2]:index[4]))
+    end
+
+    """
+  with_tool(() => {
+    expect run_command("translate -", input: typed) == CommandResult { stdout: listing }
+  })
+}

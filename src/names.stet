@@ -5,12 +5,15 @@ import ./grid { Address, Axis, Position, Strip }
 import ./program
 import ./region { Region }
 import ./sheet { Sheet }
+import ./tables { Edge }
 
-// A column or a row that a loop goes along. Two tables in one column make two series.
+// A column or a row that a loop goes along, or that's at a corner of a lookup's table. Two tables
+// in one column make two series.
 pub data Series { name: Text, axis: Axis, line: Position }
 
 pub type Names {
   by_strip: Map<Strip, Series> = Map(),
+  by_heading: Map<(Axis, Position, Address?), Series> = Map(),
   by_member: Map<Address, Series> = Map(),
   lone_cells: Map<Address, Text> = Map(),
   uses: Map<Text, Int> = Map(),
@@ -45,7 +48,7 @@ pub fn Names.all_series(self) -> List<Series> {
 }
 
 pub fn Names.of_strip(self, strip: Strip) -> Text {
-  @by_strip.get(strip)?.name else panic("every strip that a region fills or sweeps has a name")
+  @by_strip.get(strip)?.name else panic("a region's strips and a table's edges all have names")
 }
 
 pub fn Names.series_with(self, cell: Address) -> Series? { @by_member.get(cell) }
@@ -59,41 +62,61 @@ pub fn Names.place(self, cell: Address) -> Text {
 }
 
 fn Names.name_series(edit self, source: Sheet, regions: [Region], strips: [Strip]) {
-  headings = find_headings(source, regions, strips)
-  var known = Map<(Axis, Position, Address?), Series>()
+  edges = tables.edges(source, regions)
+  headings = find_headings(source, regions, strips, edges)
   for strip in strips {
-    Strip { axis, line, .. } = strip
-
     // A sweep may start or end on a heading, so look back from its middle.
-    middle = strip.at((strip.first + strip.last) / 2)
-    in_line = headings.get((axis, line)) else []
-    heading = in_line[..in_line.partition_point(cell => cell <= middle)].last()
-
-    series = known.get_or_insert_by((axis, line, heading), () => {
-      plain = "{program.line_word(axis)}_{axis.other().position_text(line).lower_ascii()}"
-      wanted = if heading is some(cell) { name_from(source, cell) } else { none }
-      Series { name: @unused(wanted else plain), axis, line }
-    })
-
-    @by_strip[strip] = series
+    series = @name_strip(source, headings, strip, (strip.first + strip.last) / 2)
     for cell in strip.cells() { _ = @by_member.get_or_insert(cell, series) }
+  }
+
+  // A table's range may reach far beyond its entries.
+  for edge in edges {
+    series = @name_strip(source, headings, edge.strip, edge.first_entry - 1)
+    for cell in edge.strip.area().filled(source.cells) {
+      _ = @by_member.get_or_insert(cell, series)
+    }
   }
 }
 
-// The labels in each line, apart from hand edits, a table's entries and what a loop reads as data.
-fn find_headings(
+// The name comes from the last heading in the strip's line, up to the position `limit`.
+fn Names.name_strip(
+  edit self,
   source: Sheet,
-  regions: [Region],
-  strips: [Strip],
-) -> Map<(Axis, Position), List<Address>> {
-  var headings = Map<(Axis, Position), List<Address>>()
+  headings: Headings,
+  strip: Strip,
+  limit: Int,
+) -> Series {
+  if @by_strip.get(strip) is some(known) { return known }
+
+  Strip { axis, line, .. } = strip
+  in_line = headings.get((axis, line)) else []
+  heading = in_line[..in_line.partition_point(cell => cell.position(axis) <= limit)].last()
+  series = @by_heading.get((axis, line, heading)) else {
+    plain = "{program.line_word(axis)}_{axis.other().position_text(line).lower_ascii()}"
+    wanted = if heading is some(cell) { name_from(source, cell) } else { none }
+    Series { name: @unused(wanted else plain), axis, line }
+  }
+
+  @by_heading[(axis, line, heading)] = series
+  @by_strip[strip] = series
+  series
+}
+
+type Headings = Map<(Axis, Position), List<Address>>
+
+// The labels in each line, apart from hand edits, a table's entries and what a loop reads as data.
+fn find_headings(source: Sheet, regions: [Region], strips: [Strip], edges: [Edge]) -> Headings {
+  var headings = Headings()
   for axis in Axis.all {
     filled = cells_along(axis, regions.map(found => found.strip))
     passed = cells_along(axis, strips)
+    entries =
+      Set.of(edges.filter(edge => edge.strip.axis == axis).flat_map(edge => edge.entries(source)))
     for cell in labels_outside_tables(source, axis) {
       tops_region = cell.moved(axis, 1) is some(next) and filled.has(next)
-      is_data = passed.has(cell) and not source.is_divider(cell, axis) and not tops_region
-      if not filled.has(cell) and not is_data {
+      is_data = entries.has(cell) or (passed.has(cell) and not source.is_divider(cell, axis))
+      if not filled.has(cell) and (tops_region or not is_data) {
         headings.get_or_insert((axis, cell.line(axis)), []).push(cell)
       }
     }

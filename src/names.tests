@@ -18,6 +18,9 @@ test "headings become names" {
 test "names never clash with each other or with the language" {
   expect with_headings("PAY,Pay") == "pay_2 pay"
   expect with_headings("End,Sum") == "end_2 sum_2"
+
+  word = each("index", "match", "vlookup", "hlookup", "iferror")
+  expect with_headings("Pay,{word}") == "pay {word}"
 }
 
 test "each table has its own headings" {

@@ -1,8 +1,9 @@
 // Writes a formula with names in place of addresses.
-import ./formula { Formula, Reference }
+import ./formula { Call, Formula, Reference }
 import ./grid { Address, Strip }
 import ./names as naming { Names }
 import ./program
+import ./tables
 import ./value { Value }
 
 // A formula is written for one cell, or for each turn of a loop along a region's strip.
@@ -28,9 +29,23 @@ pub fn Printer.formula(self, written: Formula) -> Text {
       // Even a * (b * c) keeps its parentheses, since each product is rounded.
       "{@operand(left, operator.precedence)} {operator.symbol} {@operand(right, operator.precedence + 1)}"
     }
-    :call(function, arguments) =>
-      "{function.word}({arguments.map(argument => @formula(argument)).join(", ")})"
+    :call(function, arguments) => @call(Call { function, arguments })
   }
+}
+
+fn Printer.call(self, call: Call) -> Text {
+  arguments = List.filled_by(call.arguments.size, at => {
+    if call.function.table_at != at { return @formula(call.arguments[at]) }
+    call.table_corners().map(corner => @moving(corner) else @fixed_corner(corner, call)).join(":")
+  })
+
+  "{call.function.word}({arguments.join(", ")})"
+}
+
+// The cell may also be in a series that crosses the table's edge.
+fn Printer.fixed_corner(self, corner: Reference, call: Call) -> Text {
+  edge = tables.edge_at(corner, call, @cells()) else panic("a fixed corner stays in its line")
+  "{@names.of_strip(edge)}[{edge.axis.position_text(@locate(corner).position(edge.axis))}]"
 }
 
 fn Printer.operand(self, written: Formula, lowest_precedence: Int) -> Text {
@@ -60,11 +75,14 @@ fn Printer.moving(self, reference: Reference) -> Text? {
   "{@names.of_strip(swept)}[{program.counter(strip.axis)}{shift}]"
 }
 
-fn Printer.locate(self, reference: Reference) -> Address {
-  cell = match @home {
-    :cell(only) => only
-    :strip(strip) => strip.start()
+fn Printer.cells(self) -> Strip {
+  match @home {
+    :cell(only) => Strip.single(:down, only)
+    :strip(strip) => strip
   }
+}
 
-  reference.resolve(cell) else panic("a sheet's formulas and a region's pattern stay on the sheet")
+fn Printer.locate(self, reference: Reference) -> Address {
+  reference.resolve(@cells().start())
+    else panic("a sheet's formulas and a region's pattern stay on the sheet")
 }

@@ -1,0 +1,78 @@
+// Where the tables of a sheet's lookups lie, so that the lines at their corners can be named.
+import ./formula { Call, Formula, Reference }
+import ./grid { Address, Area, Axis, Strip }
+import ./region { Region }
+import ./sheet { Sheet }
+
+// The column or the row at a table's corner. Any headings come before the position `first_entry`.
+pub data Edge { strip: Strip, first_entry: Int }
+
+pub fn edges(source: Sheet, regions: [Region]) -> List<Edge> {
+  loops = regions.filter(found => not found.pattern.lookups().is_empty())
+  var placed = Set.of(loops.flat_map(found => edges_in(found.pattern, found.strip)))
+  copies = Set.of(
+    loops.flat_map(found => found.strip.cells().filter(cell => not found.is_exception(cell)))
+  )
+  for cell, written in source.cells {
+    if not copies.has(cell) { placed.extend(edges_in(written, Strip.single(:down, cell))) }
+  }
+
+  placed.map(((area, strip)) => Edge { strip, first_entry: first_entry(source, area, strip) })
+}
+
+fn edges_in(written: Formula, home: Strip) -> List<(Area, Strip)> {
+  written.lookups().flat_map(call => {
+    call.table_corners().filter_map(corner => (extent(call, home), try edge_at(corner, call, home)))
+  })
+}
+
+// All that a lookup's table covers, as its formula is copied along `home`.
+fn extent(call: Call, home: Strip) -> Area {
+  cells = call.table_corners()
+    .flat_map(corner => [locate(corner, home.start()), locate(corner, home.end())])
+  rows = cells.map(cell => cell.row).sorted()
+  columns = cells.map(cell => cell.column).sorted()
+  Area { top: rows[0], left: columns[0], bottom: rows[3], right: columns[3] }
+}
+
+// The line that names a table's corner, or none if each copy has that corner in another line.
+pub fn edge_at(corner: Reference, call: Call, home: Strip) -> Strip? {
+  area = extent(call, home)
+  axis: Axis = if call.function is :lookup_across or area.top == area.bottom {
+    :across
+  } else {
+    :down
+  }
+
+  line = locate(corner, home.start()).line(axis)
+  if locate(corner, home.end()).line(axis) != line { return none }
+  Strip { ..area.first_line(axis), line }
+}
+
+fn locate(corner: Reference, home: Address) -> Address {
+  corner.resolve(home) else panic("a sheet's formulas and a region's pattern stay on the sheet")
+}
+
+// A range may take in its headings, and then its entries begin with its first figure. If it has
+// nothing but text, only its first row can be taken for a heading.
+fn first_entry(source: Sheet, area: Area, edge: Strip) -> Int {
+  (axis, start) = (edge.axis, edge.start())
+  is_under_label = start.moved(axis, -1) is some(above) and source.kind(above) is :label
+  tops_figures = source.is_divider(start, axis)
+    and start.moved(axis, 1) is some(below)
+    and not source.is_divider(below, axis)
+  if is_under_label and not tops_figures { return edge.first }
+
+  figures = area.filled(source.cells).filter(cell => source.kind(cell) is not :label)
+  if figures.map(cell => cell.position(axis)).min() is some(first) { return first }
+  if source.is_divider(start, axis) { edge.first + 1 } else { edge.first }
+}
+
+// A range may run on past its table, so a row of labels after a gap isn't taken for an entry.
+pub fn Edge.entries(self, source: Sheet) -> List<Address> {
+  axis = @strip.axis
+  @strip.area().filled(source.cells).filter(cell => {
+    follows_gap = cell.moved(axis, -1) is some(above) and source.kind(above) is :blank
+    cell.position(axis) >= @first_entry and not (follows_gap and source.is_divider(cell, axis))
+  })
+}
