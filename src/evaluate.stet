@@ -4,7 +4,7 @@ import ./formula { Formula, Function, Operator, Reference }
 import ./grid { Address, Area, Axis }
 import ./lookup { Search }
 import ./number { Number }
-import ./value { Fault, Value }
+import ./value { Fault, PassedOn, Value }
 
 // A cell that isn't here is blank.
 pub type Values = Map<Address, Value>
@@ -13,11 +13,27 @@ pub type Values = Map<Address, Value>
 pub fn value_of(written: Formula, home: Address, values: Values) -> Value {
   if written is :literal(constant) { return constant }
 
-  found = Context { home, values }.value(written) catch fault { :fault(fault) }
+  found = Context { home, values }.outcome(written)
   if found is :blank { :number(number.zero) } else { found }
 }
 
+// Whether the formula gives a fault that it didn't read from another cell.
+pub fn makes_fault(written: Formula, home: Address, values: Values) -> Bool {
+  _ = Context { home, values }.value(written) catch e { return e is Fault(_) }
+  false
+}
+
 type Context { home: Address, values: read Values }
+
+// This returns a fault, where `value` fails with it.
+fn Context.outcome(self, written: Formula) -> Value {
+  @value(written) catch e {
+    match e {
+      Fault(fault) => :fault(fault)
+      PassedOn(passed) => :fault(passed.fault)
+    }
+  }
+}
 
 fn Context.value(self, written: Formula) -> Value {
   match written {
@@ -34,7 +50,11 @@ fn Context.locate(self, reference: Reference) -> Address {
   reference.resolve(@home) else fail Fault.bad_reference
 }
 
-fn Context.cell(self, cell: Address) -> Value { unless_fault(@values.get(cell) else :blank) }
+fn Context.cell(self, cell: Address) -> Value {
+  found = @values.get(cell) else :blank
+  if found is :fault(fault) { fail PassedOn { fault } }
+  found
+}
 
 fn Context.number(self, written: Formula) -> Number { as_number(@value(written)) }
 

@@ -2,7 +2,7 @@
 import unicode
 import ./grid { Address, Area, Axis, Strip }
 import ./number { Number }
-import ./value { Fault, Value }
+import ./value { Fault, PassedOn, Value }
 
 // Positions count from 1.
 pub fn cell_at(area: Area, row: Int, column: Int) -> Address {
@@ -54,7 +54,7 @@ pub fn find(sought: Value, line: Strip, search: Search, values: Map<Address, Val
   var entries = List<Entry>()
   for cell in line.area().filled(values) {
     found = values.get(cell) else panic("the cell is filled")
-    if search is not :exact and found is :fault(fault) { fail fault }
+    if search is not :exact and found is :fault(fault) { fail PassedOn { fault } }
     if key_of(found) is some(own) and own.is_text == key.is_text {
       entries.push(Entry { position: cell.position(line.axis) - line.first + 1, key: own })
     }

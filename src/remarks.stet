@@ -25,7 +25,7 @@ pub fn warnings(source: Sheet) -> List<Text> {
   var found = List<Text>()
   for cell, _ in source.cells {
     shown = source.value(cell)
-    if shown is :fault(fault) and source.sources(cell).all(other => source.value(other) != shown) {
+    if shown is :fault(fault) and begins_fault(source, cell) {
       found.push("Warning: {cell} gives {fault.code}")
     } else if amounts.has(cell) {
       found.push("Warning: {cell} holds {quoted(shown)}, which is text and not a number")
@@ -33,6 +33,17 @@ pub fn warnings(source: Sheet) -> List<Text> {
   }
 
   found
+}
+
+// A lookup or IFERROR often mentions a fault without passing it on, so there it has to be traced.
+fn begins_fault(source: Sheet, cell: Address) -> Bool {
+  written = source.at(cell)
+  if written.calls().any(call => call.function.table_at is not none or call.function is :if_error) {
+    return evaluate.makes_fault(written, cell, source.values)
+  }
+
+  shown = source.value(cell)
+  source.sources(cell).all(other => source.value(other) != shown)
 }
 
 // Text with words in it may be a label such as "Year 1", so it only counts if a range takes it in.

@@ -9,6 +9,10 @@ pub table Fault    | code: Str {
   not_available    | "#N/A"
 }
 
+// A calculation fails with this if it reads a cell that shows a fault, and with a bare Fault if the
+// fault begins there.
+pub data PassedOn { fault: Fault }
+
 pub type Value = blank | number(Number) | text(Text) | fault(Fault)
 
 pub fn Value.shown(self) -> Text {

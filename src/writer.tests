@@ -160,3 +160,21 @@ test "a corner that moves is named along its loop" {
   own_row = written("Low,High\n1,2,\"=INDEX(A2:B2,1)\"\n3,4,\"=INDEX(A3:B3,1)\"")
   expect own_row.contains("index(low[row]:high[row], 1)") and not own_row.contains("\nrow ")
 }
+
+// The comments on a formula in A4, below a table in A1:B3.
+fn comments_below(rows: Str, typed: Str) -> Text { comments("{rows}\n\"={typed}\"") }
+
+test "a failed search has a warning, and a fault that a lookup passes on has none" {
+  rows = "1,#N/A\n#N/A,5\n3,#REF!"
+  own = "Warning: B1 gives #N/A\nWarning: A2 gives #N/A\nWarning: B3 gives #REF!"
+  for typed in ["VLOOKUP(2,A1:B3,2,0)", "MATCH(2,A1:A3,0)+B1", "MATCH(1,A1:B3)"] {
+    expect comments_below(rows, typed) == "{own}\nWarning: A4 gives #N/A"
+  }
+
+  expect comments_below(rows, "INDEX(A1:B3,4,1)") == "{own}\nWarning: A4 gives #REF!"
+  for typed in [
+    "VLOOKUP(1,A1:B3,2,0)", "MATCH(0,A1:A3)", "MATCH(B1,A1:A3,0)", "B1+MATCH(2,A1:A3,0)",
+  ] {
+    expect comments_below(rows, typed) == own
+  }
+}
