@@ -42,7 +42,8 @@
   search.
 - In a formula with a lookup or `IFERROR`, an error begins there unless it was read from another cell.
   In any other formula, it begins there unless a cell that the formula mentions has the same error.
-- An `IFERROR` hides nothing if it isn't reached: in a branch that isn't taken, or after an error.
+- An `IFERROR` in a branch that isn't taken hides nothing. Of several, the first to catch an error is
+  the leftmost, and an inner one comes before the one around it.
 - Case, spaces and needless parentheses don't make formulas differ. `=5` is the same as a typed 5.
 - A region is two or more copies in one column or one row. A block of copies makes a region for each
   column, or for each row if it's wider than it's tall. Where two formulas compete for a cell, the

@@ -23,6 +23,12 @@ pub fn makes_fault(written: Formula, home: Address, values: Values) -> Bool {
   false
 }
 
+// The first fault that an IFERROR in the formula catches.
+pub fn hidden_fault(written: Formula, home: Address, values: Values) -> Fault? {
+  if not written.calls().any(call => call.function is :if_error) { return none }
+  Context { home, values }.first_caught(written)
+}
+
 type Context { home: Address, values: read Values }
 
 // This returns a fault, where `value` fails with it.
@@ -168,6 +174,25 @@ fn Context.conditions(self, arguments: [Formula]) -> List<Bool> {
 fn Context.choose(self, arguments: [Formula]) -> Value {
   if @number(arguments[0]) != number.zero { return @value(arguments[1]) }
   if arguments.get(2) is some(otherwise) { @value(otherwise) } else { truth(false) }
+}
+
+// An IFERROR in a branch that isn't chosen catches nothing.
+fn Context.first_caught(self, written: Formula) -> Fault? {
+  match written {
+    :literal(_) | :cell(_) | :range(_, _) => none
+    :negate(operand) => @first_caught(operand)
+    :binary(_, left, right) => @first_caught(left) else @first_caught(right)
+    :call(:if_error, arguments) => {
+      if @first_caught(arguments[0]) is some(inner) { return inner }
+      if @outcome(arguments[0]) is :fault(fault) { fault } else { none }
+    }
+    :call(:choose, arguments) => {
+      if @first_caught(arguments[0]) is some(inner) { return inner }
+      condition = @number(arguments[0]) catch _ { return none }
+      @first_caught(try arguments.get(if condition != number.zero { 1 } else { 2 }))
+    }
+    :call(_, arguments) => arguments.filter_map(argument => @first_caught(argument)).first()
+  }
 }
 
 fn Context.round(self, arguments: [Formula], rounding: Round) -> Value {

@@ -19,16 +19,21 @@ pub fn summary(source: Sheet, regions: [Region]) -> Text {
   ].join(", ")
 }
 
-// The cells where a fault begins, and amounts that a sum would pass over because they're text.
+// The cells where a fault begins or is hidden, and amounts that a sum would pass over because
+// they're text.
 pub fn warnings(source: Sheet) -> List<Text> {
   amounts = amounts_as_text(source)
   var found = List<Text>()
-  for cell, _ in source.cells {
+  for cell, written in source.cells {
     shown = source.value(cell)
     if shown is :fault(fault) and begins_fault(source, cell) {
       found.push("Warning: {cell} gives {fault.code}")
     } else if amounts.has(cell) {
       found.push("Warning: {cell} holds {quoted(shown)}, which is text and not a number")
+    }
+
+    if evaluate.hidden_fault(written, cell, source.values) is some(fault) {
+      found.push("Warning: {cell} hides {fault.code} with IFERROR")
     }
   }
 

@@ -178,3 +178,26 @@ test "a failed search has a warning, and a fault that a lookup passes on has non
     expect comments_below(rows, typed) == own
   }
 }
+
+test "a cell where IFERROR catches a fault has a warning, which names the first" {
+  typed = each(
+    "IFERROR(1/0,0)",
+    "-IFERROR(1,2)+IFERROR(1/0,0)+IFERROR(#N/A,0)",
+    "IFERROR(IFERROR(1/0,#N/A),0)",
+    "IFERROR(1/0,IFERROR(#N/A,0))",
+    "IF(0,IFERROR(#N/A,0),MAX(1,IFERROR(1/0,0),IFERROR(#N/A,0)))",
+    "IF(IFERROR(1/0,1),IFERROR(#N/A,0))",
+  )
+  expect comments("\"={typed}\"") == "Warning: A1 hides #DIV/0! with IFERROR"
+}
+
+expect comments(each(`"=IFERROR(1,IFERROR(1/0,0))"`, `"=IF(0,IFERROR(1/0,0))"`)) == ""
+
+test "a hidden fault comes in cell order, after any other warning for its cell" {
+  expect comments(`"=IFERROR(C1,1/0)","=IFERROR(C1,C1)",=1/0`) == """
+    Warning: A1 gives #DIV/0!
+    Warning: A1 hides #DIV/0! with IFERROR
+    Warning: B1 hides #DIV/0! with IFERROR
+    Warning: C1 gives #DIV/0!
+    """
+}
