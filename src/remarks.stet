@@ -21,7 +21,8 @@ pub fn summary(source: Sheet, regions: [Region]) -> Text {
 
 // The cells where a fault begins or is hidden, and amounts that a sum would pass over because
 // they're text.
-pub fn warnings(source: Sheet) -> List<Text> {
+// Then the regions whose tables slide.
+pub fn warnings(source: Sheet, regions: [Region]) -> List<Text> {
   amounts = amounts_as_text(source)
   var found = List<Text>()
   for cell, written in source.cells {
@@ -37,7 +38,20 @@ pub fn warnings(source: Sheet) -> List<Text> {
     }
   }
 
+  for sliding in regions.filter(has_sliding_table) {
+    cells = "{sliding.strip.start()}:{sliding.strip.end()}"
+    found.push("Warning: {cells} looks up a table that moves as it's copied")
+  }
+
   found
+}
+
+// A table that's one cell long that way, such as each member's own row, is meant to move.
+fn has_sliding_table(found: Region) -> Bool {
+  found.pattern.lookups().any(call => {
+    ends = call.table_corners().map(corner => corner.index(found.strip.axis))
+    ends is [:relative(from), :relative(to)] and from != to
+  })
 }
 
 // A lookup or IFERROR often mentions a fault without passing it on, so there it has to be traced.

@@ -22,7 +22,7 @@ pub fn write(source: Sheet, regions: [Region]) -> Text {
 
   var paragraphs: List<Text> = [
     "// {remarks.summary(source, regions)}\n",
-    remarks.warnings(source).map(warning => "// {warning}\n").join(""),
+    remarks.warnings(source, regions).map(warning => "// {warning}\n").join(""),
     writer.declarations(),
     writer.constants(:label),
     writer.constants(:constant),

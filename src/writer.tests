@@ -201,3 +201,29 @@ test "a hidden fault comes in cell order, after any other warning for its cell" 
     Warning: C1 gives #DIV/0!
     """
 }
+
+test "a table slides only if both corners move along the loop, and it's longer than a cell" {
+  (first, second, slides) = each(
+    ("C1:D2", "C2:D3", true),
+    ("$D2:$C1", "$D3:$C2", true),
+    ("C$1:D$2", "C$1:D$2", false),
+    ("C$1:D2", "C$1:D3", false),
+    ("C1:F1", "C2:F2", false),
+  )
+  text = "\"=INDEX({first},1,1)\"\n\"=INDEX({second},1,1)\""
+  expect comments(text).contains("A1:A2 looks up a table that moves") == slides
+}
+
+test "each region with a sliding table has one warning, after those for cells" {
+  text = """
+    ,"=INDEX(B7:C7,1)","=INDEX(C7:D7,1)"
+    "=INDEX(F2:F3,1)+INDEX(G2:G3,1)",=SUM(F2:F3)
+    "=INDEX(F3:F4,1)+INDEX(G3:G4,1)",=SUM(F3:F4)
+    =1/0
+    """
+  expect comments(text) == """
+    Warning: A4 gives #DIV/0!
+    Warning: B1:C1 looks up a table that moves as it's copied
+    Warning: A2:A3 looks up a table that moves as it's copied
+    """
+}
