@@ -1,7 +1,7 @@
 // What a formula means.
 import unicode
-import ./formula { Formula, Function, Operator, Reference }
-import ./grid { Address, Area, Axis }
+import ./formula { Call, Formula, Function, Operator, Reference }
+import ./grid { Address, Area, Axis, Strip }
 import ./lookup { Search }
 import ./number { Number }
 import ./value { Fault, PassedOn, Value }
@@ -27,6 +27,26 @@ pub fn makes_fault(written: Formula, home: Address, values: Values) -> Bool {
 pub fn hidden_fault(written: Formula, home: Address, values: Values) -> Fault? {
   if not written.calls().any(call => call.function is :if_error) { return none }
   Context { home, values }.first_caught(written)
+}
+
+// The line that a call searches, if it's a lookup whose search is banded.
+pub fn banded_line(call: Call, home: Address, values: Values) -> Strip? {
+  if call.function is not :position | :lookup_down | :lookup_across { return none }
+
+  context = Context { home, values }
+  search = context.search(call.function, call.arguments) catch _ { return none }
+  if search is :exact { return none }
+
+  area = context.area(call.arguments[1]) catch _ { return none }
+  if call.function is :position {
+    area.as_strip()
+  } else {
+    area.first_line(search_axis(call.function))
+  }
+}
+
+fn search_axis(function: Function) -> Axis {
+  if function is :lookup_across { :across } else { :down }
 }
 
 type Context { home: Address, values: read Values }
@@ -152,8 +172,7 @@ fn Context.look_up(self, function: Function, arguments: [Formula]) -> Value {
   given = @value(arguments[2])
   search = @search(function, arguments)
   nth = number.whole_part(as_number(given))
-  axis: Axis = if function is :lookup_down { :down } else { :across }
-  @cell(lookup.cell_for(key, @area(arguments[1]), axis, nth, search, @values))
+  @cell(lookup.cell_for(key, @area(arguments[1]), search_axis(function), nth, search, @values))
 }
 
 // The last argument says how to search, and may be omitted.

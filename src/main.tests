@@ -339,3 +339,35 @@ test "Index and Match still name their columns" with scenarios {
     expect run_command("translate -", input: typed) == CommandResult { stdout: listing }
   })
 }
+
+test "a forgotten $ has a warning, and so does the error that it leads to" with scenarios {
+  typed = """
+    Member,Payroll line,,Payroll id
+    M002,"=IFERROR(MATCH(A2,D2:D4,0),0)",,M001
+    M003,"=IFERROR(MATCH(A3,D3:D5,0),0)",,M002
+    M001,"=IFERROR(MATCH(A4,D4:D6,0),0)",,M003
+    """
+  listing = """
+    // 3 formulas, 1 copied region, 0 exceptions
+
+    // Warning: B4 hides #N/A with IFERROR
+    // Warning: B2:B4 looks up a table that moves as it's copied
+
+    column member @ A
+    column payroll_line @ B
+    column payroll_id @ D
+
+    data A1:B1 = "Member", "Payroll line"
+    D1 = "Payroll id"
+    data member[2]:member[4] = "M002", "M003", "M001"
+    data payroll_id[2]:payroll_id[4] = "M001", "M002", "M003"
+
+    loop payroll_line: row 2 to 4
+      payroll_line[row] = iferror(match(member[row], payroll_id[row]:payroll_id[row + 2], 0), 0)
+    end
+
+    """
+  with_tool(() => {
+    expect run_command("translate -", input: typed) == CommandResult { stdout: listing }
+  })
+}

@@ -2,7 +2,8 @@
 import printf
 import unicode
 import ./evaluate
-import ./grid { Address, Strip }
+import ./formula { Call }
+import ./grid { Address, Area, Strip }
 import ./names
 import ./printer
 import ./region { Region }
@@ -79,12 +80,26 @@ fn amounts_as_text(source: Sheet) -> Set<Address> {
   }
 
   for cell, written in source.cells {
-    for area in written.areas(cell) {
-      if area.top < area.bottom or area.left < area.right { amounts.extend(area.filled(doubtful)) }
+    for call in written.calls() {
+      for area in ranges_of_amounts(source, call, cell) { amounts.extend(area.filled(doubtful)) }
     }
   }
 
   amounts
+}
+
+// Where a call would pass over an amount that's text. The rest of a table may hold keys like M001.
+fn ranges_of_amounts(source: Sheet, call: Call, home: Address) -> List<Area> {
+  if evaluate.banded_line(call, home, source.values) is some(line) { return [line.area()] }
+  if call.function.table_at is not none { return [] }
+
+  areas = call.arguments.flat_map(argument => if argument is :range(_, _) {
+    argument.areas(home)
+  } else {
+    []
+  })
+
+  areas.filter(area => area.top < area.bottom or area.left < area.right)
 }
 
 fn may_be_in_amount(c: Char) -> Bool {

@@ -227,3 +227,22 @@ test "each region with a sliding table has one warning, after those for cells" {
     Warning: A2:A3 looks up a table that moves as it's copied
     """
 }
+
+test "a key such as M001 has a warning only where a banded search or a sum reads it" {
+  rows = "1,P1\nM001,5\n3,0"
+  for typed in ["VLOOKUP(1,A1:B3,2,0)", "MATCH(1,A1:A3,B3)", "INDEX(A1:B3,2,1)"] {
+    expect comments_below(rows, typed) == ""
+  }
+
+  for typed in [
+    "VLOOKUP(1,A1:B3,2)", "MATCH(1,A1:A3,B2)", "MATCH(1,A2:B2,-1)", "MATCH(MIN(A1:A3),A1:A3,0)",
+  ] {
+    expect comments_below(rows, typed) == `Warning: A2 holds "M001", which is text and not a number`
+  }
+
+  expect comments_below(rows, "HLOOKUP(1,A1:B3,2)")
+    == `Warning: B1 holds "P1", which is text and not a number`
+}
+
+expect comments_below("1,5\n2,\"£42,000\"\n3,7", "VLOOKUP(1,A1:B3,2,0)")
+  == `Warning: B2 holds "£42,000", which is text and not a number`
