@@ -103,6 +103,7 @@ pub fn Strip.overlaps(self, other: Strip) -> Bool {
 }
 
 pub data Area { top: Position, left: Position, bottom: Position, right: Position }
+  where top <= bottom and left <= right
 
 // The rectangle that has these opposite corners, in either order.
 pub fn Area.between(a: Address, b: Address) -> Area {
@@ -127,6 +128,9 @@ pub fn Area.has(self, cell: Address) -> Bool {
 
 // The area's first column going down, or its first row going across.
 pub fn Area.first_line(self, axis: Axis) -> Strip {
+  claim result.axis == axis and result.start() == Address { row: @top, column: @left }
+  claim result.last == if axis is :down { @bottom } else { @right }
+
   match axis {
     :down => Strip { axis, line: @left, first: @top, last: @bottom }
     :across => Strip { axis, line: @top, first: @left, last: @right }
@@ -145,6 +149,9 @@ pub fn Area.as_strip(self) -> Strip? {
 pub fn Area.filled<T>(self, cells: Map<Address, T>) -> List<Address> {
   // A range takes in each of its filled cells, and no other.
   claim every cell: Address { result.has(cell) == (@has(cell) and cells.has(cell)) }
+  claim every j in 0..result.size {
+    every i in 0..j { result[i] < result[j] }
+  }
 
   // A range such as A1:XFD1048576 is far too large to walk.
   if (@bottom - @top + 1) * (@right - @left + 1) > cells.size {
