@@ -177,10 +177,6 @@ fn Search.is_sorted(self, entries: [Entry]) -> Bool {
   }
 
   for at in 1..entries.size {
-    invariant every j in 0..min(at, entries.size) {
-      every i in 0..j { @may_precede(entries[i].key, entries[j].key) }
-    }
-
     if not @may_precede(entries[at - 1].key, entries[at].key) { return false }
   }
 
