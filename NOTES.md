@@ -67,6 +67,7 @@
   none, it's `column_b`, `row_7` or the cell's address. A name that's taken gets `_2`, `_3` and so on.
 - Text gives a column no name if it's an exception, or if it and a figure in its row are under the
   same run of headings.
-- A table's range may take in its headings. Its other text gives no name. A corner that moves with its
-  loop is named along the loop, whichever way the table lies.
+- A table's range may take in its headings, unless there's a row of headings straight above it. Its
+  other text gives no name. A corner that moves with its loop is named along the loop, whichever way
+  the table lies. Loops get their names before tables do.
 - Printed values have no trailing zeros, and each row ends at its last filled cell.

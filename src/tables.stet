@@ -57,15 +57,27 @@ fn locate(corner: Reference, home: Address) -> Address {
 // nothing but text, only its first row can be taken for a heading.
 fn first_entry(source: Sheet, area: Area, edge: Strip) -> Int {
   (axis, start) = (edge.axis, edge.start())
-  is_under_label = start.moved(axis, -1) is some(above) and source.kind(above) is :label
-  tops_figures = source.is_divider(start, axis)
-    and start.moved(axis, 1) is some(below)
-    and not source.is_divider(below, axis)
-  if is_under_label and not tops_figures { return edge.first }
+  if is_under_heading(source, start, axis) { return edge.first }
 
   figures = area.filled(source.cells).filter(cell => source.kind(cell) is not :label)
   if figures.map(cell => cell.position(axis)).min() is some(first) { return first }
   if source.is_divider(start, axis) { edge.first + 1 } else { edge.first }
+}
+
+// A label with none beside it may instead be a title, over a cell that's itself a heading.
+fn is_under_heading(source: Sheet, cell: Address, axis: Axis) -> Bool {
+  above = cell.moved(axis, -1) else return false
+  if source.kind(above) is not :label { return false }
+  if has_label_beside(source, above, axis) { return true }
+
+  tops_figure = source.is_divider(cell, axis)
+    and cell.moved(axis, 1) is some(below)
+    and source.kind(below) is :constant | :formula
+  not tops_figure and not has_label_beside(source, cell, axis)
+}
+
+fn has_label_beside(source: Sheet, cell: Address, axis: Axis) -> Bool {
+  [-1, 1].any(side => cell.moved(axis.other(), side) is some(next) and source.kind(next) is :label)
 }
 
 // A range may run on past its table, so a row of labels after a gap isn't taken for an entry.

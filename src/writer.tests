@@ -246,3 +246,9 @@ test "a key such as M001 has a warning only where a banded search or a sum reads
 
 expect comments_below("1,5\n2,\"£42,000\"\n3,7", "VLOOKUP(1,A1:B3,2,0)")
   == `Warning: B2 holds "£42,000", which is text and not a number`
+
+test "neither a first entry of nothing but text, nor a title, is taken for a table's heading" {
+  text = each("Key,Rate\nCasual,n/a\nStaff,5%\nManager,8%", "Bands\nKey,Rate,,5\n18,1\n30,2")
+  expect written_below(text, "VLOOKUP(1,A2:B4,2)") == "vlookup(1, key[2]:rate[4], 2)"
+  expect written_below("Bands\nAge\n18\n30", "MATCH(1,A2:A4)") == "match(1, age[2]:age[4])"
+}
