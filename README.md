@@ -36,6 +36,7 @@ formulas is still read as text, and this rule can't see a formula in the first c
 | References | `B7`, `$B$2`, `B$2`, `$B7` |
 | Operators | `+ - * / ^`, and `= <> < <= > >=` |
 | Functions | `IF NOT ABS ROUND ROUNDDOWN ROUNDUP`, and `SUM AVERAGE MIN MAX AND OR`, which also take ranges such as `D7:D46` |
+| [Lookups](#lookups) | `VLOOKUP HLOOKUP MATCH INDEX`, and `IFERROR` |
 | Errors | `#DIV/0! #VALUE! #NUM! #REF! #N/A` are values, and pass from cell to cell. |
 
 This is still fixed point. Each operation is rounded once, with a half going away from zero, so
@@ -48,10 +49,51 @@ numbers, rounded once, so `1.21^0.5` is 1.1 but `8^(1/3)` is 1.99999999999999999
 A long range in every row, such as `SUM(B$2:B9)`, takes four times as long for twice the rows:
 a moment for 480 months, but about 15 seconds and up to 1 GB for 14,600 days.
 
+## Lookups
+This sheet finds each member's contribution rate in a table of age bands:
+
+    Age,Rate,,Age from,Band rate
+    28,"=VLOOKUP(A2,$D$2:$E$4,2)",,18,5%
+    30,"=VLOOKUP(A3,$D$2:$E$4,2)",,30,7%
+    52,"=VLOOKUP(A4,$D$2:$E$4,2)",,40,9%
+
+Each age takes the last band that it has reached, so the rates are 5%, 7% and 9%. The program names
+the table's corners by their columns, or by their rows for `HLOOKUP` or a table of one row:
+
+    loop rate: row 2 to 4
+      rate[row] = vlookup(age[row], age_from[2]:band_rate[4], 2)
+    end
+
+| | |
+|-|-|
+| `VLOOKUP(key, table, n, banded)` | searches the first column, and fetches from the nth. The search is exact if `banded` is 0, and banded if it's another number or is omitted. `HLOOKUP` swaps rows and columns. |
+| `MATCH(key, table, type)` | gives the position, from 1. Type 0 is exact, positive or omitted is banded, and negative is banded in falling order. A table that isn't one row or column gives `#N/A`. |
+| `INDEX(table, row, column)` | fetches a cell. One position is enough for a single row or column, but gives `#REF!` for any other table. |
+| `IFERROR(x, otherwise)` | gives `x`, unless that's an error. |
+
+- A number matches only numbers, and text only text, ignoring case. Other entries and blanks are
+  passed over, but keep their positions. A blank key is 0. Finding nothing gives `#N/A`.
+- An exact search takes the first equal entry, and passes over errors.
+- A banded search takes the last entry that's at most the key (at least, if falling), and allows
+  ties. If the searched line has an error, it gives the first one.
+- Positions drop fractions. Below 1 they give `#VALUE!`, and beyond the table `#REF!`. Errors in the
+  other arguments come first, then bad positions, then the search.
+- A fetched blank is 0, and equals `""`. Other errors in the table count only if they're fetched, but
+  all of it counts as read, for ordering and circular references.
+
+The program begins with a warning for each failed search that its cell shows, each cell where
+`IFERROR` hides an error, and each loop whose table slides along with it, as when a `$` is forgotten.
+
+**Limits.** A table has to be a range such as `$D$2:$E$4`. There are no wildcards, whole-column ranges
+such as `D:E`, or references to other sheets. Bands that are out of order anywhere give `#N/A`, where
+a spreadsheet may give a figure. Ten thousand lookups in a table of 100 rows take under a second, and
+the time grows with the size of the table.
+
 ## Programs
 A program runs from top to bottom, and sets each cell once. You can change it and run it again. Its
 formulas are a sheet's, with names for references, and `//` starts a comment. A heading of two rows,
-such as "Salary" over "GBP", takes its name from the lower one.
+such as "Salary" over "GBP", takes its name from the lower one. `index`, `match`, `vlookup`,
+`hlookup` and `iferror` may be names too, and are functions only before a parenthesis.
 
 | | |
 |-|-|
@@ -80,6 +122,7 @@ These aren't listed at the start or the end of a loop. For a loop that goes acro
   the row, only a filled formula beside it does.
 - Another formula, or two or more numbers, where the loop's inputs are blank. Any edit where they're
   headings, or text that the loop doesn't usually read.
+- Any edit where a range that moves with the loop, such as a sliding table, would end in an empty row.
 
 These split a loop in two, and aren't listed.
 - A row that's left with only blanks and text, if the loop reads its own row or only fixed cells, or
@@ -104,6 +147,10 @@ The guess can also err the other way, and list data, or a typed total with no la
   its sign, is only tested.
 - The cells that are found for a range are the filled cells of its rectangle, and no others. That a
   function then counts each of them once is only tested.
+- Given its key, its table and its kind of search, a lookup finds just the entry that the rules above
+  pick, and gives an error only where they call for one. No entry of the searched line ever lies
+  between the one found and the key. Positions lead to the right cell, or the right error. Working out
+  those arguments from the formula, and reading the cell that was found, is only tested.
 - When a reference is copied, a fixed row or column stays put, and a relative one moves with it.
 - A region is the run of cells that one formula was filled into. Its exceptions are exactly its cells
   that aren't copies of that formula, and each keeps its own contents. This says nothing of where
@@ -127,10 +174,10 @@ The check reads, calculates and prints values with the same code as the translat
 find a mistake in that code.
 
 **Only tested**
-- Reading formulas (precedence, `$` and ranges), the minus sign, the other functions, blanks, text,
-  errors, circular references and the printing of values. Drawn sheets are compared with a small
-  spreadsheet in src/model.tests, which shares no code with the program. It follows the same notes,
-  and nothing has been compared with a real spreadsheet.
+- Reading formulas (precedence, `$` and ranges), the minus sign, `IFERROR` and the other functions,
+  blanks, text, errors, circular references and the printing of values. Drawn sheets are compared
+  with a small spreadsheet in src/model.tests, which shares no code with the program. It follows the
+  same notes, and nothing has been compared with a real spreadsheet.
 - Fractional powers. The program uses logarithms, and is compared with that small spreadsheet, which
   takes repeated square roots.
 - Where regions begin and end. Drawn tables, going down and across, have cells typed over, cleared,
