@@ -34,7 +34,7 @@
   or a kind of search is then `#VALUE!`, even if another position is beyond the table.
 - A blank cell for `banded` or `type` is 0, so the search is exact. Neither drops its fraction. An
   empty argument, as in `VLOOKUP(A2,D2:E5,2,)`, is refused.
-- A blank is 0 in arithmetic, and text is `#VALUE!`. Functions that take ranges leave out both.
+- A blank is 0 in arithmetic, and text is `#VALUE!`. `SUM` and its kind leave out both.
   Comparisons give 1 or 0, ignore case, and put numbers before text.
 - An amount such as `£42,000` is text. The program begins with a warning for each such cell, and for
   each cell where an error begins. Other text that has a digit or starts with `#`, such as `CHF 42`
