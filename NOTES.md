@@ -1,10 +1,9 @@
 # Notes
 
 ## Open questions
-- Which error should `INDEX` give when two rules apply, as in `INDEX(B2:C4,9,0)` or `INDEX(B2:C4,0)`?
-  For now a position below 1 comes first, so both are `#VALUE!`.
-- Does a banded search "read" its line when it's in a branch that isn't taken? For now it does, so a
-  key such as `M001` there gets a warning, as it would in a `SUM` in that branch.
+- Should `translate --places` also shorten the numbers that were typed into cells and formulas? That
+  would break rule 1: at two places a rate of 0.035 would become 0.04, and the program would give
+  another pension. So for now they're printed in full, and only the figures in comments are shortened.
 
 ## Rules that must always hold
 1. The program gives every cell exactly the value that my sheet gives it.
@@ -18,6 +17,9 @@
 6. A sheet that can't be translated is refused, with the cell to look at. I never get half a program.
 7. A lookup gives exactly the entry that README.md's rules pick, and an error only where they call for
    one. I never get a rate from the wrong band.
+8. A shortened figure is the full figure rounded once, and never a rounding of a rounding.
+9. Without `--places`, or with `--places 18`, every figure is printed in full, and the two outputs are
+   the same.
 
 ## Other rules
 - A sheet is refused for a formula that can't be read, a number that doesn't fit exactly, a cell
@@ -32,6 +34,8 @@
 - Where errors meet, the leftmost wins. But an operator works out both of its sides before it objects
   to text, so `"a"+1/0` is `#DIV/0!`. A lookup does the same with its arguments. Text for a position
   or a kind of search is then `#VALUE!`, even if another position is beyond the table.
+- A position below 1 is `#VALUE!`, even if another is beyond the table or is missing, as in
+  `INDEX(B2:C4,9,0)` and `INDEX(B2:C4,0)`.
 - A blank cell for `banded` or `type` is 0, so the search is exact. Neither drops its fraction. An
   empty argument, as in `VLOOKUP(A2,D2:E5,2,)`, is refused.
 - A blank is 0 in arithmetic, and text is `#VALUE!`. `SUM` and its kind leave out both.
@@ -39,7 +43,7 @@
 - An amount such as `£42,000` is text. The program begins with a warning for each such cell, and for
   each cell where an error begins. Other text that has a digit or starts with `#`, such as `CHF 42`
   or `#NAME?`, gets a warning only if it's in a range that isn't a table, or in the line of a banded
-  search.
+  search, even in a branch that isn't taken.
 - In a formula with a lookup or `IFERROR`, an error begins there unless it was read from another cell.
   In any other formula, it begins there unless a cell that the formula mentions has the same error.
 - An `IFERROR` in a branch that isn't taken hides nothing. Of several, the first to catch an error is
@@ -71,3 +75,5 @@
   other text gives no name. A corner that moves with its loop is named along the loop, whichever way
   the table lies. Loops get their names before tables do.
 - Printed values have no trailing zeros, and each row ends at its last filled cell.
+- `--places` changes only how figures are printed. A comment says "the same" only if the full figures
+  are equal, so it may show one shortened figure twice.
