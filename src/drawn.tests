@@ -268,6 +268,11 @@ fn expect_model_values(edit rng: Rng, cells: Cells) {
   source = Sheet.parse(typed_sheet(edit rng, cells))
   expect sheet.to_csv(source.values) == expected
   expect sheet.to_csv(program.run(program.parse(translate.translate(source)))) == expected
+
+  for places in 0..=18 {
+    expect sheet.to_csv(source.values, places)
+      == as_csv(answers.map((spot, shown) => (spot, shown.shortened(places).printed())))
+  }
 }
 
 test "the sheet and its program both give the model's values" (seed: u64) {

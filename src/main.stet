@@ -2,6 +2,7 @@
 import cli
 import io
 import system
+import ./number { Places }
 import ./program
 import ./sheet { Refusal, Sheet }
 import ./translate
@@ -10,11 +11,19 @@ import ./translate
 data Options { command: Command }
 
 type Command =
-  | translate(sheet: cli.FileOrDash)  // print a sheet as a program
-  | run(program: cli.FileOrDash)      // run a program, and print its values as CSV
-  | values(sheet: cli.FileOrDash)     // calculate a sheet cell by cell, and print its values as CSV
+  // print a sheet as a program
+  | translate(sheet: cli.FileOrDash)
+  // run a program, and print its values as CSV
+  | run(program: cli.FileOrDash, Figures)
+  // calculate a sheet cell by cell, and print its values as CSV
+  | values(sheet: cli.FileOrDash, Figures)
+
+data Figures {
+  places: Places = number.places,  // decimal places to print results to
+}
 
 Options is cli.Cli { command as "COMMAND" }
+Figures is cli.Cli { places as "--places N" }
 
 const refused = 1
 const unreadable = 2
@@ -36,8 +45,8 @@ fn first_bad_line(bytes: [u8]) -> Int {
 fn output_of(command: Command) -> Text {
   match command {
     :translate(file) => translate.translate(Sheet.parse(read_text(file)))
-    :run(file) => sheet.to_csv(program.run(program.parse(read_text(file))))
-    :values(file) => sheet.to_csv(Sheet.parse(read_text(file)).values)
+    :run(file, figures) => sheet.to_csv(program.run(program.parse(read_text(file))), figures.places)
+    :values(file, figures) => sheet.to_csv(Sheet.parse(read_text(file)).values, figures.places)
   }
 }
 

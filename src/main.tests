@@ -371,3 +371,72 @@ test "a forgotten $ has a warning, and so does the error that it leads to" with 
     expect run_command("translate -", input: typed) == CommandResult { stdout: listing }
   })
 }
+
+test "--places rounds each number, and leaves text and errors as they are" with scenarios {
+  typed = """
+    Year,2027,=B1+1
+    Halves,=2.675*1,=-2.675*1,=1/8,=2.674999999999999999*1
+    Zeros,=1050.5*1,=1000.004*1,=-1/300,=0.999*1
+    Thirds,=100/3,=100/3,=100/3,=SUM(B4:D4),=B4*3000
+    Others,'2.675,=1/0,=9999999999999+0.995
+    """
+  shown = """
+    Year,2027,2028
+    Halves,2.68,-2.68,0.13,2.67
+    Zeros,1050.5,1000,0,1
+    Thirds,33.33,33.33,33.33,100,100000
+    Others,2.675,#DIV/0!,10000000000000
+
+    """
+  with_tool(() => {
+    expect run_command("values --places 2 -", input: typed) == CommandResult { stdout: shown }
+  })
+}
+
+test "--places goes from whole pounds to every digit" with scenarios {
+  (places, typed, shown) = each(
+    (0, "=1/2,=-1/2,=0.49*1,=-0.49*1,=2.445*1,=199/2,1200\n", "1,-1,0,0,2,100,1200\n"),
+    (18, "Thirds,=2/3,=1/3*3,=1/4\n", "Thirds,0.666666666666666667,0.999999999999999999,0.25\n"),
+  )
+  with_tool(() => {
+    expect run_command("values --places {places} -", input: typed)
+      == CommandResult { stdout: shown }
+  })
+}
+
+test "run rounds what it prints, and not what it carries forward" with scenarios {
+  listing = """
+    column pot @ A
+    A1 = "Pot"
+    pot[2] = 1000
+    loop pot: row 3 to 6
+      pot[row] = pot[row - 1] * 1.05
+    end
+    """
+  with_tool(() => {
+    expect run_command("run --places 2 -", input: listing)
+      == CommandResult { stdout: "Pot\n1000\n1050\n1102.5\n1157.63\n1215.51\n" }
+  })
+}
+
+test "the last --places counts, and it may follow the file" with scenarios {
+  with_tool(() => {
+    expect run_command("values --places 2 - --places=3", input: "=2/3")
+      == CommandResult { stdout: "0.667\n" }
+  })
+}
+
+test "--places takes a whole number from 0 to 18, after the command" with scenarios {
+  command = each("values", "run")
+  with_tool(() => {
+    for wrong in ["19", "-1", "2.5", "two", "''"] {
+      outcome = run_command("{command} --places {wrong} -", input: "1\n")
+      expect outcome.exit_code == 2 and outcome.stdout == "" and outcome.stderr.contains("--places")
+    }
+
+    for misplaced in ["--places 2 {command} -", "{command} --places -", "{command} - --places"] {
+      outcome = run_command(misplaced, input: "1\n")
+      expect outcome.exit_code == 2 and outcome.stdout == ""
+    }
+  })
+}

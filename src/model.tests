@@ -318,6 +318,20 @@ fn searched(sought: Shown, line: [Shown], direction: Int) -> Int {
   hits[if direction == 0 { 0 } else { hits.size - 1 }]
 }
 
+// As on paper: the digits after `places` are struck out, and the first of them may carry.
+pub fn Shown.shortened(self, places: Int) -> Shown {
+  :amount(units) = self else return self
+  var kept = units.abs(), first_struck: i128 = 0
+  for _ in places..18 {
+    first_struck = kept % 10
+    kept /= 10
+  }
+
+  if first_struck >= 5 { kept += 1 }
+  for _ in places..18 { kept *= 10 }
+  :amount(if units < 0 { -kept } else { kept })
+}
+
 pub fn Shown.printed(self) -> Text {
   match self {
     :nothing => ""

@@ -21,6 +21,9 @@ pub data Number { units: Units }
 
 pub Number is Ordered
 
+// How many decimal places a figure is printed to.
+pub type Places = Int where 0 <= it <= places
+
 pub const zero = Number { units: 0 }
 pub const one = Number { units: units_in_one }
 
@@ -44,7 +47,15 @@ pub fn parse(text: Str) -> Number? {
   if units % 100 == 0 { Number { units: units / 100 } } else { none }
 }
 
-pub fn show(number: Number) -> Text { decimal.text(number.units, places).without_trailing_zeros() }
+pub fn show(number: Number, kept: Places = places) -> Text {
+  decimal.text(shortened(number, kept), kept).without_trailing_zeros()
+}
+
+// The answer counts the last place that's kept. It isn't a Number, since it may reach the limit.
+fn shortened(number: Number, kept: Places) -> i128 {
+  if kept == places { return number.units }
+  number.units.div_round(Int(10).pow(places - kept), :half_up) else panic("a step is at least 10")
+}
 
 // Drops any fraction.
 pub fn whole_part(number: Number) -> Int {

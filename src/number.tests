@@ -18,6 +18,15 @@ test "what's shown reads back" (number: Number) { expect n(show(number)) == numb
 
 expect show(n("1200")) == "1200" and show(zero) == "0" and show(n("-0.5")) == "-0.5"
 
+test "a shortened figure is rounded once, even up to the limit" {
+  expect show(n("2.444444444444444445"), 17) == "2.44444444444444445"
+  expect show(n("2.444444444444444445"), 0) == "2"
+  expect show(n("0.499999999999999999"), 0) == "0"
+  expect show(negate(smallest), each(0..18)) == "0"
+  expect show(largest, each(0..18)) == "10000000000000"
+  expect show(negate(largest), each(0..18)) == "-10000000000000"
+}
+
 test "halves round away from zero" {
   expect multiply(smallest, n("0.5")) == smallest
   expect multiply(negate(smallest), n("0.5")) == negate(smallest)

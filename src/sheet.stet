@@ -5,6 +5,7 @@ import ./cell as typed_cell
 import ./evaluate { Values }
 import ./formula { Formula }
 import ./grid { Address, Axis, Position }
+import ./number { Places }
 import ./value { Value }
 
 // Why an input can't be used, in words for the user.
@@ -117,13 +118,13 @@ fn calculation_order(cells: Map<Address, Formula>) -> List<Address> {
 }
 
 // The values as CSV, in which each row ends at its last filled cell.
-pub fn to_csv(values: Values) -> Text {
+pub fn to_csv(values: Values, places: Places = number.places) -> Text {
   var rows = List<List<Text>>()
   for cell, found in values {
     rows.grow_to(cell.row, [])
     edit row = rows[cell.row - 1]
     row.grow_to(cell.column, "")
-    row[cell.column - 1] = found.shown()
+    row[cell.column - 1] = found.shown(places)
   }
 
   var text = ""

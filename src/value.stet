@@ -1,5 +1,5 @@
 // What a cell can show.
-import ./number { Number }
+import ./number { Number, Places }
 
 pub table Fault    | code: Str {
   division_by_zero | "#DIV/0!"
@@ -15,10 +15,10 @@ pub data PassedOn { fault: Fault }
 
 pub type Value = blank | number(Number) | text(Text) | fault(Fault)
 
-pub fn Value.shown(self) -> Text {
+pub fn Value.shown(self, places: Places = number.places) -> Text {
   match self {
     :blank => ""
-    :number(amount) => number.show(amount)
+    :number(amount) => number.show(amount, places)
     :text(text) => text
     :fault(fault) => fault.code
   }
