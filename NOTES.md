@@ -77,4 +77,4 @@
 - Printed values have no trailing zeros, and each row ends at its last filled cell.
 - `--places` changes only how figures are printed. A comment says "the same" only if the full figures
   are equal, so it may show one shortened figure twice.
-- `--places` may come before or after the file. If it's given twice, the last one counts.
+- `--places` may come before or after the file. Giving it twice is a wrong command line.

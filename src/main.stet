@@ -64,7 +64,7 @@ fn main() -> u8 {
     if result == 0 { io.printed() == output }
   }
 
-  options = cli.read<Options>("unsheet") catch e { return cli.report(e) }
+  options = cli.read<Options>("unsheet", reject_repeats: true) catch e { return cli.report(e) }
   output = output_of(options.command) catch e {
     return match e {
       Refusal(refusal) => report(refused, refusal.message)

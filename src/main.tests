@@ -419,17 +419,16 @@ test "run rounds what it prints, and not what it carries forward" with scenarios
   })
 }
 
-test "the last --places counts, and it may follow the file" with scenarios {
+test "--places may follow the file" with scenarios {
   with_tool(() => {
-    expect run_command("values --places 2 - --places=3", input: "=2/3")
-      == CommandResult { stdout: "0.667\n" }
+    expect run_command("values - --places=3", input: "=2/3") == CommandResult { stdout: "0.667\n" }
   })
 }
 
 test "--places takes a whole number from 0 to 18, after the command" with scenarios {
   command = each("values", "run")
   with_tool(() => {
-    for wrong in ["19", "-1", "2.5", "two", "''"] {
+    for wrong in ["19", "-1", "2.5", "two", "''", "19 --places 2", "2 --places 3"] {
       outcome = run_command("{command} --places {wrong} -", input: "1\n")
       expect outcome.exit_code == 2 and outcome.stdout == "" and outcome.stderr.contains("--places")
     }
