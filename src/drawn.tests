@@ -273,6 +273,9 @@ fn expect_model_values(edit rng: Rng, cells: Cells) {
     expect sheet.to_csv(source.values, places)
       == as_csv(answers.map((spot, shown) => (spot, shown.shortened(places).printed())))
   }
+
+  shortened = translate.translate(source, rng.below(18))
+  expect sheet.to_csv(program.run(program.parse(shortened))) == expected
 }
 
 test "the sheet and its program both give the model's values" (seed: u64) {

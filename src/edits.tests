@@ -120,22 +120,23 @@ fn turned_cells(cells: Cells) -> Cells {
 
 // The comment for an edited cell. What the loop would give is what the cell shows once its formula
 // has been put back, and the whole sheet has been calculated again.
-fn expected_comment(spot: Spot, before: Cells, after: Cells) -> Text {
+fn expected_comment(spot: Spot, before: Cells, after: Cells, places: Int) -> Text {
   var mended = copy after
   mended[spot] = before.get(spot) else panic("only filled cells are edited")
   (actual, usual) = (shown_at(spot, after), shown_at(spot, mended))
   what = match after.get(spot) {
     none => "left blank"
     some(:constant(_)) => "typed in"
-    some(_) => "another formula, giving {actual}"
+    some(_) => "another formula, giving {actual.shortened(places).printed()}"
   }
 
-  "{drawn.address(spot)}: {what}; the loop would give {if usual == actual { "the same" } else { usual }}"
+  instead = if usual == actual { "the same" } else { usual.shortened(places).printed() }
+  "{drawn.address(spot)}: {what}; the loop would give {instead}"
 }
 
-fn shown_at(spot: Spot, cells: Cells) -> Text {
+fn shown_at(spot: Spot, cells: Cells) -> model.Shown {
   answers = model.calculate(cells) else panic("a table has no cycle")
-  answers.get(spot)?.printed() else ""
+  answers.get(spot) else :nothing
 }
 
 // Expects the exceptions to be just the cells that were edited, each with its true figures.
@@ -148,10 +149,14 @@ fn expect_listed(edit rng: Rng, made: Cells, edited: Cells) {
 
   odd = before.keys().filter(spot => after.get(spot) != before.get(spot))
 
-  listing =
-    program.parse_listing(translate.translate(Sheet.parse(drawn.typed_sheet(edit rng, after))))
-  expect listing.exceptions.map(each => (each.cell, each.comment)).sorted()
-    == odd.map(spot => (drawn.address(spot), expected_comment(spot, before, after))).sorted()
+  source = Sheet.parse(drawn.typed_sheet(edit rng, after))
+  for places in [18, rng.below(18)] {
+    listing = program.parse_listing(translate.translate(source, places))
+    expect listing.exceptions.map(each => (each.cell, each.comment)).sorted()
+      == odd
+        .map(spot => (drawn.address(spot), expected_comment(spot, before, after, places)))
+        .sorted()
+  }
 }
 
 fn Table.edited(self, edits: [(Spot, Edit)]) -> Cells {

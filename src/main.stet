@@ -12,7 +12,7 @@ data Options { command: Command }
 
 type Command =
   // print a sheet as a program
-  | translate(sheet: cli.FileOrDash)
+  | translate(sheet: cli.FileOrDash, Figures)
   // run a program, and print its values as CSV
   | run(program: cli.FileOrDash, Figures)
   // calculate a sheet cell by cell, and print its values as CSV
@@ -44,7 +44,7 @@ fn first_bad_line(bytes: [u8]) -> Int {
 
 fn output_of(command: Command) -> Text {
   match command {
-    :translate(file) => translate.translate(Sheet.parse(read_text(file)))
+    :translate(file, figures) => translate.translate(Sheet.parse(read_text(file)), figures.places)
     :run(file, figures) => sheet.to_csv(program.run(program.parse(read_text(file))), figures.places)
     :values(file, figures) => sheet.to_csv(Sheet.parse(read_text(file)).values, figures.places)
   }

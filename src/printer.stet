@@ -2,6 +2,7 @@
 import ./formula { Call, Formula, Reference }
 import ./grid { Address, Strip }
 import ./names as naming { Names }
+import ./number { Places }
 import ./program
 import ./tables
 import ./value { Value }
@@ -11,16 +12,17 @@ pub type Home = cell(Address) | strip(Strip)
 
 pub data Printer { names: read Names, home: Home, may_name_cells: Bool = true }
 
-pub fn literal(constant: Value) -> Text {
+pub fn literal(constant: Value, places: Places = number.places) -> Text {
   match constant {
     :blank => "blank"
     :text(text) => "\"{text.replace(`"`, `""`)}\""
-    :number(_) | :fault(_) => constant.shown()
+    :number(_) | :fault(_) => constant.shown(places)
   }
 }
 
 pub fn Printer.formula(self, written: Formula) -> Text {
   match written {
+    // This is never shortened, since the program would then give other values than its sheet.
     :literal(constant) => literal(constant)
     :cell(reference) => @own_name(reference) else @place(reference)
     :range(from, to) => "{@place(from)}:{@place(to)}"

@@ -5,6 +5,7 @@ import ./evaluate
 import ./formula { Call }
 import ./grid { Address, Area, Strip }
 import ./names
+import ./number { Places }
 import ./printer
 import ./region { Region }
 import ./sheet { Sheet }
@@ -108,16 +109,17 @@ fn may_be_in_amount(c: Char) -> Bool {
       | :format
 }
 
-pub fn on_exception(source: Sheet, found: Region, cell: Address) -> Text {
+pub fn on_exception(source: Sheet, found: Region, cell: Address, places: Places) -> Text {
   actual = source.value(cell)
   what = match source.kind(cell) {
     :blank => "left blank"
     :label | :constant => "typed in"
-    :formula => "another formula, giving {quoted(actual)}"
+    :formula => "another formula, giving {quoted(actual, places)}"
   }
 
   usual = evaluate.value_of(found.pattern, cell, source.values)
-  "{cell}: {what}; the loop would give {if usual == actual { "the same" } else { quoted(usual) }}"
+  instead = if usual == actual { "the same" } else { quoted(usual, places) }
+  "{cell}: {what}; the loop would give {instead}"
 }
 
 // The strips that the region's formula reads at an earlier or a later turn of its loop.
@@ -154,4 +156,6 @@ pub fn on_rule_changes(regions: [Region]) -> Map<Strip, Text> {
 }
 
 // A line break in a cell's text would end the comment.
-pub fn quoted(shown: Value) -> Text { printf.replace_control_chars(printer.literal(shown)) }
+pub fn quoted(shown: Value, places: Places = number.places) -> Text {
+  printf.replace_control_chars(printer.literal(shown, places))
+}

@@ -3,22 +3,29 @@ import ./evaluate { Values }
 import ./finder
 import ./formula { Formula, Reference }
 import ./grid { Address, Axis }
+import ./number { Places }
 import ./program { Assignment, Exception, Origin }
 import ./region { Region }
 import ./remarks
 import ./sheet { Refusal, Sheet }
 import ./writer
 
-pub fn translate(source: Sheet) -> Text {
-  claim is_faithful(result, source, finder.find_regions(source))
+// `places` shortens the figures in comments.
+pub fn translate(source: Sheet, places: Places = number.places) -> Text {
+  claim is_faithful(result, source, finder.find_regions(source), places)
 
   regions = finder.find_regions(source)
-  text = writer.write(source, regions)
-  if not is_faithful(text, source, regions) { panic("the program doesn't match its sheet") }
+  text = writer.write(source, regions, places)
+  if not is_faithful(text, source, regions, places) { panic("the program doesn't match its sheet") }
   text
 }
 
-fn is_faithful(text: Str, source: Sheet, regions: [Region]) -> Bool {
+fn is_faithful(
+  text: Str,
+  source: Sheet,
+  regions: [Region],
+  places: Places = number.places,
+) -> Bool {
   listing = program.parse_listing(text) catch Refusal(_) { return false }
   steps = listing.assignments
   values = program.run(steps) catch Refusal(_) { return false }
@@ -30,7 +37,7 @@ fn is_faithful(text: Str, source: Sheet, regions: [Region]) -> Bool {
     and only_copies_share_formulas(steps, source)
     and lists_exceptions(steps, regions)
     and misses_no_plain_loop(steps, source)
-    and listing.exceptions.all(exception => has_true_comment(exception, values))
+    and listing.exceptions.all(exception => has_true_comment(exception, values, places))
 }
 
 fn only_copies_share_formulas(steps: [Assignment], source: Sheet) -> Bool {
@@ -89,16 +96,16 @@ fn is_in_loop(cell: Address, origins: Map<Address, Origin>) -> Bool {
 
 // The comment has to say what the printed program does. It's worked out here from that program's
 // own formulas and values, and so mustn't be merged with the remark that it checks.
-fn has_true_comment(exception: Exception, values: Values) -> Bool {
+fn has_true_comment(exception: Exception, values: Values, places: Places) -> Bool {
   actual = values.get(exception.cell) else :blank
   usual = evaluate.value_of(exception.replaced, exception.cell, values)
   what = match exception.written {
     :literal(:blank) => "left blank"
     :literal(_) => "typed in"
-    else => "another formula, giving {remarks.quoted(actual)}"
+    else => "another formula, giving {remarks.quoted(actual, places)}"
   }
 
-  instead = if usual == actual { "the same" } else { remarks.quoted(usual) }
+  instead = if usual == actual { "the same" } else { remarks.quoted(usual, places) }
   exception.comment == "{exception.cell}: {what}; the loop would give {instead}"
 }
 

@@ -49,6 +49,20 @@ test "the check rejects a comment that's wrong or missing" {
   expect not is_faithful(text.replace(good, bad), source, regions)
 }
 
+test "the check rejects a shortened constant, and a comment that's shortened wrongly" {
+  source = Sheet.parse("1,=A1/3.001\n2,0.666\n3,=A3/3.001\n4,=A4/7\n5,=A5/3.001")
+  regions = finder.find_regions(source)
+  text = translate(source, 2)
+  (good, bad) = each(
+    ("= 0.666", "= 0.67"),
+    ("/ 3.001", "/ 3"),
+    ("would give 0.67", "would give the same"),
+    ("would give 0.67", "would give 0.666"),
+    ("giving 0.57", "giving 0.571428571428571429"),
+  )
+  expect not is_faithful(text.replace(good, bad), source, regions, 2)
+}
+
 test "the check doesn't take the regions' word for which cells are copies" {
   text = "column a @ A  loop a: row 1 to 2  a[row] = B1  end"
   expect is_faithful(text, Sheet.parse("=B$1\n=B$1"), [])

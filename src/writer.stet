@@ -1,6 +1,7 @@
 // Lays out a sheet's program: its names, its constants, and then its calculations.
 import ./grid { Address, Axis, Strip }
 import ./names as naming { Names }
+import ./number { Places }
 import ./printer { Printer }
 import ./program
 import ./region { Region }
@@ -10,14 +11,21 @@ import ./sheet { Kind, Sheet }
 
 const data_line_width = 100
 
-type Writer { source: read Sheet, regions: [Region], names: Names, rule_changes: Map<Strip, Text> }
+type Writer {
+  source: read Sheet,
+  regions: [Region],
+  names: Names,
+  rule_changes: Map<Strip, Text>,
+  places: Places,
+}
 
-pub fn write(source: Sheet, regions: [Region]) -> Text {
+pub fn write(source: Sheet, regions: [Region], places: Places = number.places) -> Text {
   writer = Writer {
     source,
     regions,
     names: Names.new(source, regions),
     rule_changes: remarks.on_rule_changes(regions),
+    places,
   }
 
   var paragraphs: List<Text> = [
@@ -168,7 +176,8 @@ fn Writer.exceptions(self, piece: Piece) -> Text {
   var text = ""
   for cell in piece.strip.cells() {
     if not found.is_exception(cell) { continue }
-    text.add("    except {@assignment(cell)}  // {remarks.on_exception(@source, found, cell)}\n")
+    remark = remarks.on_exception(@source, found, cell, @places)
+    text.add("    except {@assignment(cell)}  // {remark}\n")
   }
 
   text
