@@ -53,9 +53,25 @@ pub fn show(number: Number, kept: Places = places) -> Text {
 
 // The answer counts the last place that's kept. It isn't a Number, since it may reach the limit.
 fn shortened(number: Number, kept: Places) -> i128 {
+  // It's the full figure, rounded once.
+  claim result * place_value(kept)
+    == if number.units < 0 {
+      -rounded_size(-number.units, place_value(kept), :half_up)
+    } else {
+      rounded_size(number.units, place_value(kept), :half_up)
+    }
+
+  // It's never out by more than half of its last place, as a rounding of a rounding can be.
+  claim -place_value(kept) <= 2 * (result * place_value(kept) - number.units) <= place_value(kept)
+  claim if kept == 18 { result == number.units }
+  claim never panics
+
   if kept == places { return number.units }
   number.units.div_round(Int(10).pow(places - kept), :half_up) else panic("a step is at least 10")
 }
+
+// The units in a figure's last place.
+spec fn place_value(kept: Places) -> Int { Int(10).power(18 - kept) }
 
 // Drops any fraction.
 pub fn whole_part(number: Number) -> Int {
