@@ -29,6 +29,8 @@ test "errors come first, then positions below 1, and then those beyond the table
     (`9,"x"`, "#VALUE!"),
     ("0.9,1", "#VALUE!"),
     ("9,-1", "#VALUE!"),
+    ("9,0", "#VALUE!"),
+    ("0", "#VALUE!"),
     ("B2", "#VALUE!"),
     ("3,1", "#REF!"),
     ("1,9E12", "#REF!"),

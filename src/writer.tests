@@ -236,6 +236,7 @@ test "a key such as M001 has a warning only where a banded search or a sum reads
 
   for typed in [
     "VLOOKUP(1,A1:B3,2)", "MATCH(1,A1:A3,B2)", "MATCH(1,A2:B2,-1)", "MATCH(MIN(A1:A3),A1:A3,0)",
+    "IF(0,VLOOKUP(1,A1:B3,2),7)",
   ] {
     expect comments_below(rows, typed) == `Warning: A2 holds "M001", which is text and not a number`
   }
