@@ -16,3 +16,8 @@ test "$(grep -c '^    except' large.loops)" = 1048
 "$PROGRAM" values large.csv > values.csv
 cmp values.csv run.csv
 test "$(tail -n 1 run.csv)" = 1048005.76
+
+# A shortened program still gives the sheet's values.
+"$PROGRAM" translate --places 1 large.csv | "$PROGRAM" run --places 1 - > run.csv
+"$PROGRAM" values --places 1 large.csv | cmp - run.csv
+test "$(tail -n 1 run.csv)" = 1048005.8
