@@ -21,6 +21,26 @@ Here is part of [that program](examples/pension.loops):
 A file named `-` is standard input. The exit code is 1 if the input is refused, 2 for a wrong
 command line or an unreadable file, and 3 if output was lost.
 
+## Pounds and pence
+Figures are printed to as many as eighteen decimal places. To shorten them, write `--places N` after
+any of the commands, where N is a whole number from 0 to 18:
+
+    $ echo '2027,=100/3,=100/3,=100/3,=SUM(B1:D1)' | out/unsheet values --places 2 -
+    2027,33.33,33.33,33.33,100
+
+The sheet is still worked out to eighteen places, so **a printed total may be a penny away from the
+sum of its printed parts,** as it is here, or more if there are many parts.
+
+`values` and `run` round each number once, with a half going away from zero. That includes rates, so
+3.5% is printed as 0.04 at two places. Trailing zeros are dropped, nothing is printed as `-0`, and a
+number may round up to 10000000000000. Text and errors are printed as they are.
+
+`translate` shortens the figures in its comments, and says "the same" only if the full figures are
+equal. Numbers that were typed into cells and formulas stay in full, so that the program still gives
+exactly the sheet's values:
+
+    except pot[5] = 1100.0049  // B5: typed in; the loop would give 1072.83
+
 ## Sheets
 A sheet is a UTF-8 CSV file whose first cell is A1. Export it with formulas showing, and without
 number formats. As in any CSV, a cell that has a comma needs quotes: `"=ROUND(B7,2)"`.
@@ -143,6 +163,9 @@ The guess can also err the other way, and list data, or a typed total with no la
   right. These give an error only if the answer is too large, there's a division by zero, or an
   exponent is beyond ±36,600. This is about operands that are numbers: fetching them, and what
   happens to blanks, text and errors, is only tested.
+- Shortening a number to N places gives the full figure rounded once, with a half going away from
+  zero, even at the size limit. At 18 places it changes nothing. Writing out its digits, and that each
+  command shortens the right figures, is only tested.
 - A numeral, with or without `%`, is read exactly or refused. Finding where it begins and ends, and
   its sign, is only tested.
 - The cells that are found for a range are the filled cells of its rectangle, and no others. That a
@@ -166,9 +189,9 @@ of these fails, the command stops with exit code 101 and prints no program.
   single odd cell between two copies, unless its row has only blanks and text, or one of those
   copies is itself an exception or belongs to a loop that crosses. Longer gaps, and a loop's ends,
   aren't checked in this way.
-- Each exception's comment names its cell, and has the figures that the printed program gives. "The
-  loop would give" is the loop's formula in that one cell, with all other cells as they are now, so
-  it includes the effect of any earlier exception.
+- Each exception's comment names its cell, and has the figures that the printed program gives, to the
+  places that were asked for. "The loop would give" is the loop's formula in that one cell, with all
+  other cells as they are now, so it includes the effect of any earlier exception.
 
 The check reads, calculates and prints values with the same code as the translation, so it can't
 find a mistake in that code.
