@@ -161,8 +161,8 @@ The guess can also err the other way, and list data, or a typed total with no la
   the exact answer rounded once to eighteen places, with a half going away from zero. `ROUND`,
   `ROUNDUP` and `ROUNDDOWN` give the right figure for any count of digits, and the comparisons are
   right. These give an error only if the answer is too large, there's a division by zero, or an
-  exponent is beyond ±36,600. This is about operands that are numbers: fetching them, and what
-  happens to blanks, text and errors, is only tested.
+  exponent is beyond ±36,600. Fetching the numbers from their cells, and what happens to blanks,
+  text and errors, is only tested.
 - Shortening a number to N places gives the full figure rounded once, with a half going away from
   zero, even at the size limit. At 18 places it changes nothing. Writing out its digits, and that each
   command shortens the right figures, is only tested.
@@ -172,12 +172,13 @@ The guess can also err the other way, and list data, or a typed total with no la
   function then counts each of them once is only tested.
 - Given its key, its table and its kind of search, a lookup finds just the entry that the rules above
   pick, and gives an error only where they call for one. No entry of the searched line ever lies
-  between the one found and the key. Positions lead to the right cell, or the right error. Working out
-  those arguments from the formula, and reading the cell that was found, is only tested.
+  between the one found and the key. Positions lead to the right cell, or the right error. The steps
+  around that are only tested: working out the arguments, choosing the row or column to search, and
+  turning what was found into the answer.
 - When a reference is copied, a fixed row or column stays put, and a relative one moves with it.
-- A region is the run of cells that one formula was filled into. Its exceptions are exactly its cells
-  that aren't copies of that formula, and each keeps its own contents. This says nothing of where
-  the regions are, so it isn't proved that every hand edit is listed.
+- A region's exceptions are exactly its cells that aren't copies of its formula, and each keeps its
+  own contents. A region is the command's guess at the run of cells that one formula was filled into.
+  That guess is only tested, so it isn't proved that every hand edit is listed.
 - A command prints its result only after it has worked all of it out without being refused. If it
   then exits with 0, it has printed exactly that result.
 
@@ -206,5 +207,5 @@ find a mistake in that code.
 - Where regions begin and end. Drawn tables, going down and across, have cells typed over, cleared,
   turned to text, changed, stripped of a `$` or dragged over. Just those cells have to be listed,
   with the figures that the small spreadsheet gives when the formula is put back.
-- Refusing an export with semicolons or tabs.
+- Reading the CSV file into cells, and refusing an export with semicolons or tabs.
 - The names, the warnings, the other comments and the words of a refusal.
