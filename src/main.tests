@@ -541,3 +541,52 @@ test "--places 18 changes nothing" with scenarios {
       == run_command("{command} -", input: input)
   })
 }
+
+fn expect_translation(typed: Str, listing: Str) {
+  with_tool(() => {
+    expect run_command("translate -", input: typed) == CommandResult { stdout: listing }
+  })
+}
+
+test "a year that's typed over across a block is listed in each column" with scenarios {
+  typed = """
+    Year,Ann,Bob,Cy
+    2027,100,200,300
+    2028,=B2*1.03,=C2*1.03,=D2*1.03
+    2029,=B3*1.03,=C3*1.03,=D3*1.03
+    2030,999,999,999
+    2031,=B5*1.03,=C5*1.03,=D5*1.03
+    2032,=B6*1.03,=C6*1.03,=D6*1.03
+    """
+  listing = """
+    // 12 formulas, 3 copied regions, 3 exceptions
+
+    column ann @ B
+    column bob @ C
+    column cy @ D
+
+    data A1:D1 = "Year", "Ann", "Bob", "Cy"
+
+    data A2:A7 = 2027, 2028, 2029, 2030, 2031, 2032
+    ann[2] = 100
+    bob[2] = 200
+    cy[2] = 300
+
+    loop ann: row 3 to 7
+      ann[row] = ann[row - 1] * 1.03  // running value
+        except ann[5] = 999  // B5: typed in; the loop would give 109.2727
+    end
+
+    loop bob: row 3 to 7
+      bob[row] = bob[row - 1] * 1.03  // running value
+        except bob[5] = 999  // C5: typed in; the loop would give 218.5454
+    end
+
+    loop cy: row 3 to 7
+      cy[row] = cy[row - 1] * 1.03  // running value
+        except cy[5] = 999  // D5: typed in; the loop would give 327.8181
+    end
+
+    """
+  expect_translation(typed, listing)
+}
