@@ -326,3 +326,66 @@ test "every column is named from its heading, whatever text is in the table" (
   lines = translate.translate(Sheet.parse(drawn.typed_sheet(edit rng, cells))).lines()
   expect lines.filter(line => line.starts_with(keyword) and not expected.has(line)) == []
 }
+
+// Years beside members who all share one formula, in a block whose first row is `first_row + 1`.
+// Each cell either grows from the one above, or multiplies its year's factor by its starting value.
+fn draw_block(edit rng: Rng, height: Int, width: Int, is_running: Bool) -> Table {
+  var cells = rates()
+  (last_row, last_column) = (first_row + height, 2 + width)
+  has_text_years = rng.below(2) == 0
+  for row in first_row..=last_row {
+    cells[Spot { row, column: 1 }] = if has_text_years { label("Year {row}") } else { amount(row) }
+    cells[Spot { row, column: 2 }] = amount(rng.between(1, 9))
+  }
+
+  for column in 3..=last_column {
+    cells[Spot { row: first_row - 1, column }] = label("Member {column}")
+    cells[Spot { row: first_row, column }] = amount(rng.between(100, 999))
+    start = Mark { ..mark(first_row, column), is_row_fixed: true }
+    for row in first_row + 1..=last_row {
+      base: Term = if is_running {
+        :mark(mark(row - 1, column))
+      } else {
+        :operation("*", :mark(Mark { ..mark(row, 2), is_column_fixed: true }), :mark(start))
+      }
+
+      cells[Spot { row, column }] = :operation("*", base, :mark(mark(1, 2, is_fixed: true)))
+    }
+  }
+
+  Table { cells, last_row, last_column }
+}
+
+// The same edit in each member's cell of these rows.
+fn Table.edited_across(self, rows: [Int], change: Edit) -> Cells {
+  spots = rows.flat_map(row => List.filled_by(@last_column - 2, at => Spot { row, column: at + 3 }))
+  @edited(spots.map(spot => (spot, change)))
+}
+
+test "any rows that are typed over inside a block are listed, even if it's nearly square" (
+  seed: u64,
+  is_running: Bool,
+) {
+  var rng = random.new(seed)
+  width = rng.between(2, 5)
+  height = width + rng.between(1, 2)
+  made = draw_block(edit rng, height, width, is_running)
+
+  // Two copies are left together at one end, since README.md excuses scattered ones.
+  top = first_row + rng.between(2, 3)
+  rows = List.filled_by(height - 3, at => top + at).filter(_ => rng.below(2) == 0)
+  expect_listed(edit rng, made.cells, made.edited_across(rows, :typed_over))
+}
+
+test "any edit across a row of running values is listed, even if their block is nearly square" (
+  seed: u64,
+  change: Edit,
+) {
+  var rng = random.new(seed)
+  width = rng.between(2, 5)
+
+  // The copies left in a column outnumber the row's, as README.md asks of a dragged formula.
+  made = draw_block(edit rng, width + 2, width, is_running: true)
+  row = rng.between(first_row + 2, made.last_row - 1)
+  expect_listed(edit rng, made.cells, made.edited_across([row], change))
+}
