@@ -52,6 +52,9 @@
 - A region is two or more copies in one column or one row. A block of copies makes a region for each
   column, or for each row if it's wider than it's tall. Where two formulas compete for a cell, the
   one with more copies in its own column or row gets it.
+- Rows of typed numbers or text inside a block count towards its height. So do blanks and other
+  formulas, if its copies read each other down the column. None count if three or more copies, no two
+  together, alternate with them, and one of those rows begins with text. Likewise for its width.
 - Whatever lies between copies is an exception. But a region is split at a row (or, going across, a
   column) with only labels and blanks, where its copies are too scattered, and where another formula
   has at least three copies and more than the region has on that side.

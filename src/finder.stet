@@ -20,8 +20,9 @@ pub fn find_regions(source: Sheet) -> List<Region> {
     if written is not :literal(_) { copies.get_or_insert(written, []).push(cell) }
   }
 
+  var finder = Finder { source }
   groups = copies.entry_list().sorted_by(entry => -entry.value.size)
-  axes = groups.map(group => main_axis(group.value))
+  axes = groups.map(group => main_axis(finder.footprint(group.key, group.value)))
   var lines = List<Line>()
   for index, group in groups {
     for _, in_line in group.value.group_by(cell => cell.line(axes[index])) {
@@ -31,7 +32,6 @@ pub fn find_regions(source: Sheet) -> List<Region> {
 
   // The formula with the most copies in a line chooses first, so that a rare one is the exception,
   // however common it is elsewhere.
-  var finder = Finder { source }
   lines.sort_by(line => -line.copies.size)
   for line in lines {
     finder.add_regions(groups[line.group].key, line.copies, axes[line.group])
@@ -45,12 +45,52 @@ pub fn find_regions(source: Sheet) -> List<Region> {
   finder.regions.sorted_by(found => found.strip.start())
 }
 
-// The direction in which more of the copies are neighbors.
-fn main_axis(copies: [Address]) -> Axis {
-  cells = Set.of(copies)
-  below = copies.count(cell => cell.moved(:down, 1) is some(next) and cells.has(next))
-  beside = copies.count(cell => cell.moved(:across, 1) is some(next) and cells.has(next))
+// The direction in which more of the cells are neighbors.
+fn main_axis(cells: Set<Address>) -> Axis {
+  below = cells.count(cell => cell.moved(:down, 1) is some(next) and cells.has(next))
+  beside = cells.count(cell => cell.moved(:across, 1) is some(next) and cells.has(next))
   if beside > below { :across } else { :down }
+}
+
+// The copies and the hand edits between them, which give a block the shape that it was filled in.
+fn Finder.footprint(self, pattern: Formula, copies: [Address]) -> Set<Address> {
+  var cells = Set.of(copies)
+  for axis in Axis.all {
+    for _, in_line in copies.group_by(cell => cell.line(axis)) {
+      if Strip.spanning(axis, in_line).length() == in_line.size { continue }
+      for core in @strips_through(pattern, in_line, axis) {
+        cells.extend(@edits_inside(core, pattern))
+      }
+    }
+  }
+
+  cells
+}
+
+// The strip may lie across the real loops. So another formula or a blank in it may be a subtotal or
+// a spacer, unless a value runs through it. Labeled rows that alternate are inputs and results.
+fn Finder.edits_inside(self, core: Strip, pattern: Formula) -> List<Address> {
+  cells = core.cells()
+  copies = cells.filter(cell => @source.at(cell) == pattern)
+  gaps = List.filled_by(copies.size - 1, at => {
+    Strip.spanning(core.axis, copies[at..at + 2]).inner_cells()
+  })
+
+  alternates = gaps.size > 1 and gaps.all(gap => not gap.is_empty())
+  if alternates and cells.any(cell => @source.begins_with_text(cell, core.axis)) { return [] }
+
+  runs_through = pattern.references()
+    .any(reference => copies.any(cell => @reads_copy(reference, cell, core.axis)))
+  gaps
+    .filter(gap => runs_through or gap.all(cell => @source.kind(cell) is :constant | :label))
+    .flat_map(gap => gap)
+}
+
+// Whether the reference leads from a copy to another in the same line.
+fn Finder.reads_copy(self, reference: Reference, cell: Address, axis: Axis) -> Bool {
+  reference.resolve(cell) is some(target)
+    and target.line(axis) == cell.line(axis)
+    and @source.at(target) == @source.at(cell)
 }
 
 fn Finder.add_regions(edit self, pattern: Formula, copies: [Address], axis: Axis) {
@@ -111,8 +151,7 @@ fn Finder.are_scattered(self, copies: [Address], gaps: [Gap], axis: Axis) -> Boo
 
 // Whether the gap holds another region, the end of a table or a change of rule.
 fn Finder.is_wall(self, gap: Gap, pattern: Formula) -> Bool {
-  cells = gap.span.cells()
-  inside = cells[1..cells.size - 1]
+  inside = gap.span.inner_cells()
   if inside.any(cell => @taken.has(cell)) or @ends_table(inside, gap.span, pattern) { return true }
 
   rivals = inside.filter(cell => @source.kind(cell) is :formula).group_by(cell => @source.at(cell))

@@ -146,3 +146,36 @@ test "an edit in the last row is listed when the loop reads a running sum of its
   rows = "Interest,Pot\n9,=SUM(A$2:A2)\n=B2/9,=SUM(A$2:A3)\n=B3/9,=SUM(A$2:A4)\n=B4/9,=SUM(A$2:A5)"
   expect found("{rows}\n7,=SUM(A$2:A6)") == "B2:B6 A3:A6!A6"
 }
+
+// Each word of `plan` is a row, from B2 on. A p, q or r reads the cell on its left, and _ is blank.
+// Column A holds `first`.
+fn found_in_rows(plan: Str, first: Str = "Pay") -> Text {
+  var text = "\n"
+  for index, word in plan.words().list() {
+    text.add(first)
+    for at, letter in word.bytes {
+      text.add(match letter {
+        'p' | 'q' | 'r' => ",={grid.column_letters(at + 1)}{index + 2}*{letter}"
+        '_' => ","
+        else => ",{Char(letter)}"
+      })
+    }
+
+    text.add("\n")
+  }
+
+  found(text)
+}
+
+test "a row that's typed over counts towards a block's height, and a column towards its width" {
+  expect found_in_rows("1ppp 1{each("777", "xxx")} 1ppp") == "C2:C4!C3 D2:D4!D3 E2:E4!E3"
+  expect found_in_rows("1p7p 1p7p") == "C2:E2!D2 C3:E3!D3"
+  expect found_in_rows("1pp 177 1pp 177 1pp", "2027") == "C2:C6!C3!C5 D2:D6!D3!D5"
+  expect found_in_rows("1pppp 17777 1pppp") == "C2:F2 C4:F4"
+}
+
+test "inputs, subtotals and spacers between loops that go across don't turn them" {
+  expect found_in_rows("1ppp 1777 1ppp 1777 1ppp") == "C2:E2 C4:E4 C6:E6"
+  expect found_in_rows("1ppp 1ppp 1qqq 1ppp") == "C2:E2 C3:E3 C4:E4 C5:E5"
+  expect found_in_rows("1ppp 1ppp ____ 1ppp", "") == "C2:E2 C3:E3 C5:E5"
+}

@@ -93,6 +93,13 @@ pub fn Strip.end(self) -> Address { @at(@last) }
 
 pub fn Strip.cells(self) -> List<Address> { List.filled_by(@length(), step => @at(@first + step)) }
 
+// All but the first and the last.
+pub fn Strip.inner_cells(self) -> List<Address> {
+  require @first < @last
+
+  List.filled_by(@length() - 2, step => @at(@first + 1 + step))
+}
+
 pub fn Strip.area(self) -> Area { Area.between(@start(), @end()) }
 
 // Whether two strips along the same axis share a cell.

@@ -15,7 +15,8 @@ pub data Refusal { message: Text }
 pub type Sheet {
   pub readonly cells: Map<Address, Formula>,
   pub readonly values: Values,
-  with_figures: Set<(Axis, Position)>,  // The rows and columns that hold more than labels.
+  with_figures: Set<(Axis, Position)>,     // The rows and columns that hold more than labels.
+  with_text_first: Set<(Axis, Position)>,  // Those whose first filled cell is a label.
 }
 
 pub type Kind = blank | label | constant | formula
@@ -28,13 +29,19 @@ pub fn Sheet.parse(text: Str) -> Sheet {
     values[cell] = evaluate.value_of(written, cell, values)
   }
 
-  var with_figures = Set<(Axis, Position)>()
+  var with_figures = Set<(Axis, Position)>(), with_text_first = Set<(Axis, Position)>()
   for cell, written in cells {
-    if written is :literal(:text(_)) { continue }
-    for axis in Axis.all { _ = with_figures.add((axis, cell.position(axis))) }
+    for axis in Axis.all {
+      place = (axis, cell.position(axis))
+      if written is not :literal(:text(_)) {
+        _ = with_figures.add(place)
+      } else if not with_figures.has(place) {
+        _ = with_text_first.add(place)
+      }
+    }
   }
 
-  Sheet { cells, values, with_figures }
+  Sheet { cells, values, with_figures, with_text_first }
 }
 
 pub fn Sheet.at(self, cell: Address) -> Formula { @cells.get(cell) else :literal(:blank) }
@@ -53,6 +60,11 @@ pub fn Sheet.kind(self, cell: Address) -> Kind {
 // Whether, going along `axis`, this cell is in a row or column of nothing but labels and blanks.
 pub fn Sheet.is_divider(self, cell: Address, axis: Axis) -> Bool {
   not @with_figures.has((axis, cell.position(axis)))
+}
+
+// Whether the first filled cell in this cell's row, or going across, in its column, is a label.
+pub fn Sheet.begins_with_text(self, cell: Address, axis: Axis) -> Bool {
+  @with_text_first.has((axis, cell.position(axis)))
 }
 
 // The cells that a cell's formula mentions, apart from blank ones.
