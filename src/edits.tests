@@ -389,3 +389,26 @@ test "any edit across a row of running values is listed, even if their block is 
   row = rng.between(first_row + 2, made.last_row - 1)
   expect_listed(edit rng, made.cells, made.edited_across([row], change))
 }
+
+test "a new formula in a block's first or last rows has a comment in each column, however short" (
+  seed: u64,
+  is_running: Bool,
+  is_last: Bool,
+  is_turned: Bool,
+) {
+  var rng = random.new(seed)
+  (width, changed) = (rng.between(2, 7), rng.between(3, 5))
+  kept = max(width, changed) + rng.between(1, 2)
+  made = draw_block(edit rng, kept + changed, width, is_running)
+  top = first_row + 1 + if is_last { kept } else { 0 }
+  cells = made.edited_across(List.filled_by(changed, at => top + at), :wrong_rate)
+
+  typed = drawn.typed_sheet(edit rng, if is_turned { turned_cells(cells) } else { cells })
+  text = translate.translate(Sheet.parse(typed))
+  expect text.lines()[0].ends_with(" {2 * width} copied regions, 0 exceptions")
+  for column in 3..=made.last_column {
+    spot = Spot { row: if is_last { top } else { top + changed }, column }
+    cell = drawn.address(if is_turned { turned(spot) } else { spot })
+    expect text.contains("the formula changes at {cell}:")
+  }
+}
