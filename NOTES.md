@@ -55,6 +55,8 @@
 - Rows of typed numbers or text inside a block count towards its height. So do blanks and other
   formulas, if its copies read each other down the column. None count if three or more copies, no two
   together, alternate with them, and one of those rows begins with text. Likewise for its width.
+- A block of three or more rows goes down, whatever its shape, if it's straight above or below a
+  taller block that goes down, in just the same columns. Likewise across. If both apply, it goes down.
 - Whatever lies between copies is an exception. But a region is split at a row (or, going across, a
   column) with only labels and blanks, where its copies are too scattered, and where another formula
   has at least three copies and more than the region has on that side.

@@ -1,17 +1,15 @@
 // Guesses where formulas were copied. A poor guess makes a longer program, but never a wrong one,
 // since a Region keeps whatever doesn't match.
+import ./blocks { rule_change_copies }
 import ./formula { Formula, Reference }
 import ./grid { Address, Axis, Position, Strip }
 import ./region { Region }
 import ./sheet { Sheet }
 
-// This many copies of another formula look like a change of rule, and fewer like hand edits.
-const rule_change_copies = 3
-
 type Finder { source: read Sheet, taken: Set<Address> = Set(), regions: List<Region> = [] }
 
 // The copies of one formula that are in one column, or in one row.
-data Line { group: Int, copies: List<Address> }
+data Line { group: Int, axis: Axis, copies: List<Address> }
 
 // The regions don't overlap, and come in reading order.
 pub fn find_regions(source: Sheet) -> List<Region> {
@@ -22,11 +20,13 @@ pub fn find_regions(source: Sheet) -> List<Region> {
 
   var finder = Finder { source }
   groups = copies.entry_list().sorted_by(entry => -entry.value.size)
-  axes = groups.map(group => main_axis(finder.footprint(group.key, group.value)))
+  directions = blocks.directions(groups.map(group => finder.footprint(group.key, group.value)))
   var lines = List<Line>()
   for index, group in groups {
-    for _, in_line in group.value.group_by(cell => cell.line(axes[index])) {
-      if in_line.size >= 2 { lines.push(Line { group: index, copies: in_line }) }
+    for axis in directions[index].axes() {
+      for _, in_line in group.value.group_by(cell => cell.line(axis)) {
+        if in_line.size >= 2 { lines.push(Line { group: index, axis, copies: in_line }) }
+      }
     }
   }
 
@@ -34,22 +34,22 @@ pub fn find_regions(source: Sheet) -> List<Region> {
   // however common it is elsewhere.
   lines.sort_by(line => -line.copies.size)
   for line in lines {
-    finder.add_regions(groups[line.group].key, line.copies, axes[line.group])
+    pattern = groups[line.group].key
+    for core in finder.free_strips(pattern, line.copies, line.axis) {
+      if directions[line.group].allows(core) { finder.add_region(pattern, core) }
+    }
   }
 
   for index, group in groups {
-    finder.add_regions(group.key, group.value, axes[index].other())
+    for axis in directions[index].axes() {
+      for core in finder.free_strips(group.key, group.value, axis.other()) {
+        finder.add_region(group.key, core)
+      }
+    }
   }
 
   finder.add_doubtful_ends()
   finder.regions.sorted_by(found => found.strip.start())
-}
-
-// The direction in which more of the cells are neighbors.
-fn main_axis(cells: Set<Address>) -> Axis {
-  below = cells.count(cell => cell.moved(:down, 1) is some(next) and cells.has(next))
-  beside = cells.count(cell => cell.moved(:across, 1) is some(next) and cells.has(next))
-  if beside > below { :across } else { :down }
 }
 
 // The copies and the hand edits between them, which give a block the shape that it was filled in.
@@ -93,20 +93,26 @@ fn Finder.reads_copy(self, reference: Reference, cell: Address, axis: Axis) -> B
     and @source.at(target) == @source.at(cell)
 }
 
-fn Finder.add_regions(edit self, pattern: Formula, copies: [Address], axis: Axis) {
+// The strips through the copies that no region has taken yet.
+fn Finder.free_strips(self, pattern: Formula, copies: [Address], axis: Axis) -> List<Strip> {
   free = copies.filter(cell => not @taken.has(cell))
+  var strips = List<Strip>()
   for _, in_line in free.group_by(cell => cell.line(axis)) {
-    for core in @strips_through(pattern, in_line, axis) {
-      strip = Strip {
-        ..core,
-        first: core.first - @edits_beyond(core, pattern, -1),
-        last: core.last + @edits_beyond(core, pattern, 1),
-      }
-
-      @taken.extend(strip.cells())
-      @regions.push(Region.over(@source, strip, pattern))
-    }
+    strips.append(@strips_through(pattern, in_line, axis))
   }
+
+  strips
+}
+
+fn Finder.add_region(edit self, pattern: Formula, core: Strip) {
+  strip = Strip {
+    ..core,
+    first: core.first - @edits_beyond(core, pattern, -1),
+    last: core.last + @edits_beyond(core, pattern, 1),
+  }
+
+  @taken.extend(strip.cells())
+  @regions.push(Region.over(@source, strip, pattern))
 }
 
 // Splits the copies in one line until each part looks as if it was filled in one go.
@@ -141,12 +147,18 @@ data Gap { span: Strip, copies_before: Int, shorter_side: Int }
 // any amount of the rest may have been typed over with numbers.
 fn Finder.are_scattered(self, copies: [Address], gaps: [Gap], axis: Axis) -> Bool {
   strip = Strip.spanning(axis, copies)
-  var others = strip.length() - copies.size
-  if gaps.any(gap => gap.span.length() == 2) {
-    others -= strip.cells().count(cell => @source.kind(cell) is :constant)
+  if gaps.all(gap => gap.span.length() > 2) { return strip.length() - copies.size >= copies.size }
+
+  // This stops early, since a few copies may be a whole sheet apart.
+  var others = 0
+  for gap in gaps {
+    for position in gap.span.first + 1..gap.span.last {
+      if @source.kind(strip.at(position)) is not :constant { others += 1 }
+      if others >= copies.size { return true }
+    }
   }
 
-  others >= copies.size
+  false
 }
 
 // Whether the gap holds another region, the end of a table or a change of rule.

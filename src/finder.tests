@@ -179,3 +179,23 @@ test "inputs, subtotals and spacers between loops that go across don't turn them
   expect found_in_rows("1ppp 1ppp 1qqq 1ppp") == "C2:E2 C3:E3 C4:E4 C5:E5"
   expect found_in_rows("1ppp 1ppp ____ 1ppp", "") == "C2:E2 C3:E3 C5:E5"
 }
+
+// The regions of a plan that go across.
+fn found_across(plan: Str) -> Text {
+  found_in_rows(plan).words().filter(word => word.cut(':').1?.get(0) != word.get(0)).join(" ")
+}
+
+test "a block follows a taller one only from three rows, if it touches it in just its columns" {
+  tall = "1ppppp ".repeat(5)
+  expect found_across(tall + "1qqqqq ".repeat(3)) == ""
+  expect found_across(tall + "1qqqqq 177777 1qqqqq") == ""
+  expect found_across(tall + "1qqqqq ".repeat(4) + "1rrrrr ".repeat(3)) == ""
+  expect found_across(tall + "1qqqqq ".repeat(3) + "1rrrrr ".repeat(3)) == "C10:G10 C11:G11 C12:G12"
+  expect found_across(tall + "_1qqqq ".repeat(3)) == "D7:G7 D8:G8 D9:G9"
+  expect found_across(tall + "1qqqqqq ".repeat(3)) == "C7:H7 C8:H8 C9:H9"
+  expect found_across(tall + "_ " + "1qqqqq ".repeat(3)) == "C8:G8 C9:G9 C10:G10"
+}
+
+test "a block that's turned doesn't turn its formula's other blocks" {
+  expect found_across("1pppp ".repeat(4) + "1qqqq ".repeat(3) + "_ 1qqq 1qqq") == "C10:E10 C11:E11"
+}

@@ -129,6 +129,16 @@ pub fn Area.between(a: Address, b: Address) -> Area {
   }
 }
 
+// The smallest rectangle that holds all of the cells.
+pub fn Area.around(cells: [Address]) -> Area {
+  require not cells.is_empty()
+
+  rows = cells.map(cell => cell.row).sorted()
+  columns = cells.map(cell => cell.column).sorted()
+  last = cells.size - 1
+  Area { top: rows[0], left: columns[0], bottom: rows[last], right: columns[last] }
+}
+
 pub fn Area.has(self, cell: Address) -> Bool {
   @top <= cell.row <= @bottom and @left <= cell.column <= @right
 }

@@ -30,9 +30,7 @@ fn edges_in(written: Formula, home: Strip) -> List<(Area, Strip)> {
 fn extent(call: Call, home: Strip) -> Area {
   cells = call.table_corners()
     .flat_map(corner => [locate(corner, home.start()), locate(corner, home.end())])
-  rows = cells.map(cell => cell.row).sorted()
-  columns = cells.map(cell => cell.column).sorted()
-  Area { top: rows[0], left: columns[0], bottom: rows[3], right: columns[3] }
+  Area.around(cells)
 }
 
 // The line that names a table's corner, or none if each copy has that corner in another line.
