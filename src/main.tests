@@ -660,3 +660,34 @@ test "a change of growth in a block's last three years has a comment in each col
     """
   expect_translation(typed, listing)
 }
+
+test "dates that are compared have warnings, and other dates have none" with scenarios {
+  typed = """
+    Cut-off,06/04/2006
+
+    Paid,Joined,Protected
+    31/01/2027,15/03/1999,"=IF(B4<$B$1,1,0)"
+    28/02/2027,1-Mar-10,"=IF(B5<$B$1,1,0)"
+    """
+  listing = """
+    // 2 formulas, 1 copied region, 0 exceptions
+
+    // Warning: B1 holds "06/04/2006", which is text and not a number
+    // Warning: B4 holds "15/03/1999", which is text and not a number
+    // Warning: B5 holds "1-Mar-10", which is text and not a number
+
+    column joined @ B
+    column protected @ C
+
+    data A1:B1 = "Cut-off", "06/04/2006"
+    data A3:A5 = "Paid", "31/01/2027", "28/02/2027"
+    data B3:C3 = "Joined", "Protected"
+    data joined[4]:joined[5] = "15/03/1999", "1-Mar-10"
+
+    loop protected: row 4 to 5
+      protected[row] = if(joined[row] < B1, 1, 0)
+    end
+
+    """
+  expect_translation(typed, listing)
+}
