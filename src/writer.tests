@@ -253,3 +253,39 @@ test "neither a first entry of nothing but text, nor a title, is taken for a tab
   expect written_below(text, "VLOOKUP(1,A2:B4,2)") == "vlookup(1, key[2]:rate[4], 2)"
   expect written_below("Bands\nAge\n18\n30", "MATCH(1,A2:A4)") == "match(1, age[2]:age[4])"
 }
+
+// The warnings for A1, when two formulas use it as `usage` says, in a branch that isn't taken.
+fn warnings_for(typed: Str, usage: Str) -> Text {
+  formula = "\"=IF(0,-({usage}))\""
+  comments("{typed}\n\n{formula},{formula}")
+    .lines()
+    .filter(line => line.contains("A1 holds"))
+    .join("\n")
+}
+
+test "text with a digit has one warning wherever it's ordered or added up, even if it's worked out" {
+  text = each("15/03/1999", "1-Mar-10", "GBP 42000", "£42000")
+  typed = each("{text}", "=C1,,{text}")
+  symbols = ["<", "<=", ">", ">="]
+  words = ["SUM", "AVERAGE", "MIN", "MAX"]
+  at = each(0..4)
+  for usage in [
+    "A1{symbols[at]}5",
+    "5{symbols[at]}$A$1",
+    "{words[at]}(A1)",
+    "{words[at]}(5,A1)",
+    "{words[at]}(A1:A1)",
+    "{words[at]}(A1:B2)",
+  ] {
+    expect warnings_for(typed, usage)
+      == "Warning: A1 holds \"{text}\", which is text and not a number"
+  }
+}
+
+test "a date that's only copied or matched has no warning, and nor has text without a digit" {
+  for usage in ["A1", "A1=B1", "A1<>B1", "MATCH(A1,B1:B2,0)", "SUM(A1=B1)", "AND(A1,1)"] {
+    expect warnings_for("15/03/1999", usage) == ""
+  }
+
+  expect warnings_for(each("Retired", "#NAME?", "5"), "MAX(A1,A1<B1)") == ""
+}
