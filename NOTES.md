@@ -42,8 +42,10 @@
   Comparisons give 1 or 0, ignore case, and put numbers before text.
 - An amount such as `£42,000` is text. The program begins with a warning for each such cell, and for
   each cell where an error begins. Other text that has a digit or starts with `#`, such as `CHF 42`
-  or `#NAME?`, gets a warning only if it's in a range that isn't a table, or in the line of a banded
-  search, even in a branch that isn't taken.
+  or `#NAME?`, gets a warning if it's typed in a range of several cells that isn't a table, or in the
+  line of a banded search. A cell whose value is text with a digit, even by a formula, gets one if it's
+  a side of `<`, `<=`, `>` or `>=`, or an argument of `SUM`, `AVERAGE`, `MIN` or `MAX`, alone or in a
+  range. Each cell gets it once, even for a branch that isn't taken.
 - In a formula with a lookup or `IFERROR`, an error begins there unless it was read from another cell.
   In any other formula, it begins there unless a cell that the formula mentions has the same error.
 - An `IFERROR` in a branch that isn't taken hides nothing. Of several, the first to catch an error is

@@ -59,6 +59,11 @@ formulas is still read as text, and this rule can't see a formula in the first c
 | [Lookups](#lookups) | `VLOOKUP HLOOKUP MATCH INDEX`, and `IFERROR` |
 | Errors | `#DIV/0! #VALUE! #NUM! #REF! #N/A` are values, and pass from cell to cell. |
 
+**Export dates as plain numbers.** A date such as `15/03/1999` is text, so it comes after
+`06/04/2006`, and `MIN` leaves it out. The program begins with a warning for each cell that shows text
+with a digit, if it's a side of `<`, `<=`, `>` or `>=`, or an argument of `SUM`, `AVERAGE`, `MIN` or
+`MAX`. There's none for a date that's quoted in the formula, or that `IF` or a lookup passes on inside it.
+
 This is still fixed point. Each operation is rounded once, with a half going away from zero, so
 `1/3*3` is 0.999999999999999999, just under 1, and `ROUNDDOWN(1/3*3,0)` is 0.
 

@@ -143,6 +143,8 @@ pub fn Area.has(self, cell: Address) -> Bool {
   @top <= cell.row <= @bottom and @left <= cell.column <= @right
 }
 
+pub fn Area.is_one_cell(self) -> Bool { @top == @bottom and @left == @right }
+
 // The area's first column going down, or its first row going across.
 pub fn Area.first_line(self, axis: Axis) -> Strip {
   claim result.axis == axis and result.start() == Address { row: @top, column: @left }

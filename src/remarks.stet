@@ -2,7 +2,7 @@
 import printf
 import unicode
 import ./evaluate
-import ./formula { Call }
+import ./formula { Call, Formula }
 import ./grid { Address, Area, Strip }
 import ./names
 import ./number { Places }
@@ -21,11 +21,10 @@ pub fn summary(source: Sheet, regions: [Region]) -> Text {
   ].join(", ")
 }
 
-// The cells where a fault begins or is hidden, and amounts that a sum would pass over because
-// they're text.
-// Then the regions whose tables slide.
+// The cells where a fault begins or is hidden, and amounts and dates that would be misread because
+// they're text. Then the regions whose tables slide.
 pub fn warnings(source: Sheet, regions: [Region]) -> List<Text> {
-  amounts = amounts_as_text(source)
+  amounts = amounts_as_text(source).union(text_used_as_figures(source))
   var found = List<Text>()
   for cell, written in source.cells {
     shown = source.value(cell)
@@ -72,10 +71,9 @@ fn amounts_as_text(source: Sheet) -> Set<Address> {
   var amounts = Set<Address>(), doubtful = Map<Address, Text>()
   for cell, written in source.cells {
     :literal(:text(text)) = written else continue
-    has_digit = text.bytes.any(byte => byte.is_digit())
-    if has_digit and text.chars.all(c => may_be_in_amount(c)) {
+    if has_digit(text) and text.chars.all(c => may_be_in_amount(c)) {
       _ = amounts.add(cell)
-    } else if has_digit or text.starts_with("#") {
+    } else if has_digit(text) or text.starts_with("#") {
       doubtful[cell] = text
     }
   }
@@ -100,8 +98,48 @@ fn ranges_of_amounts(source: Sheet, call: Call, home: Address) -> List<Area> {
     []
   })
 
-  areas.filter(area => area.top < area.bottom or area.left < area.right)
+  areas.filter(area => not area.is_one_cell())
 }
+
+// The cells that show text with a digit, such as a date, and that are put in order or added up.
+// `amounts_as_text` has searched the longer ranges for typed text, which is slow to do twice.
+fn text_used_as_figures(source: Sheet) -> Set<Address> {
+  var shown = Map<Address, Text>(), worked_out = Map<Address, Text>()
+  for cell, found in source.values {
+    if found is :text(text) and has_digit(text) {
+      shown[cell] = text
+      if source.kind(cell) is :formula { worked_out[cell] = text }
+    }
+  }
+
+  var used = Set<Address>()
+  for cell, written in source.cells {
+    for area in read_as_figures(written, cell) {
+      used.extend(if area.is_one_cell() { area.filled(shown) } else { area.filled(worked_out) })
+    }
+  }
+
+  used
+}
+
+// The cells and ranges that are themselves a side of `<` or its kind, or an argument of SUM or its
+// kind. `is_figure` says whether `written` is in such a place.
+fn read_as_figures(written: Formula, home: Address, is_figure: Bool = false) -> List<Area> {
+  match written {
+    :literal(_) | :cell(_) | :range(_, _) => if is_figure { written.areas(home) } else { [] }
+    :negate(operand) => read_as_figures(operand, home)
+    :binary(operator, left, right) => {
+      orders = operator is :less | :at_most | :greater | :at_least
+      read_as_figures(left, home, orders) + read_as_figures(right, home, orders)
+    }
+    :call(function, arguments) => {
+      takes_figures = function is :sum | :average | :least | :greatest
+      arguments.flat_map(argument => read_as_figures(argument, home, takes_figures))
+    }
+  }
+}
+
+fn has_digit(text: Str) -> Bool { text.bytes.any(byte => byte.is_digit()) }
 
 fn may_be_in_amount(c: Char) -> Bool {
   c is '0'..='9' | ',' | '.' | '\'' | '’' | '+' | '−' | '(' | ')' | '%'
