@@ -55,3 +55,36 @@ test "a lookup's word may also be a name" {
 test "a table can't be read until all of it is set" {
   expect output("B1 = 1  A1 = index(B1:B2, 1)  B2 = 2") == "A1 uses B2 before it's set"
 }
+
+// Every kind of statement, between the lines that it needs. It's unfinished at each |.
+const breakable: List<(Text, Text, Text)> = [
+  ("", "column| pay| @| C", ""),
+  ("", "row| pay| @| 3", ""),
+  ("", "rate| @| A2| =| -|(|1| +| 2|) *| sum|(|B1|:|b|[|2|]|,| 3|) <| 4", ""),
+  ("", "data| A1|:|A3| =| 1|,| \"x//\n\"\"y\"|,| 3", ""),
+  ("", "loop| x|:| col| A| to| B", "  top[col] = 1\nend"),
+  ("loop x: row 1 to 3", "a[row]| =| 1 +| b[row| +| 1] for| 2| to| 3", "end"),
+  ("loop x: row 1 to 3", "a[row] =| 1 *| 2", "      except a[2] = 5\nend"),
+  ("loop x: row 1 to 3", "a[row] =| 1 *| 2", "b[row] = 5\nend"),
+  ("loop x: row 1 to 3  a[row] = 1", "except| a[2]| =| 1 -| 2", "b[row] = 5\nend"),
+]
+
+test "any statement carries on only if it's indented further, or else is refused where it stops" {
+  (above, marked, below) = each(breakable)
+  indent = each("", "  ", "\t")
+  pieces = marked.split('|').list()
+  whole = output("{above}\n{pieces.join("")}\n{below}\nfee @ D1 = 9")
+  expect whole.lines()[0].ends_with(",9")
+
+  for at in 1..pieces.size {
+    start = "{above}\n{indent}{pieces[..at].join("")}"
+    rest = "{pieces[at..].join("").trim()}\n{below}\nfee @ D1 = 9"
+    refusal = "line {start.count("\n") + 2}: "
+    for gap in ["\n", "\r\n", "  // a \" mark\n\n// more\n"] {
+      expect output("{start}{gap}{indent} {rest}") == whole
+      for next in [rest, below, "D1 = 9", "b[row] = 9", ""] {
+        expect output("{start}{gap}{indent}{next}\n").starts_with(refusal)
+      }
+    }
+  }
+}
