@@ -20,6 +20,7 @@
 8. A shortened figure is the full figure rounded once, and never a rounding of a rounding.
 9. Without `--places`, or with `--places 18`, every figure is printed in full, and the two outputs are
    the same.
+10. `run` never takes the next statement as the rest of an unfinished one.
 
 ## Other rules
 - A sheet is refused for a formula that can't be read, a number that doesn't fit exactly, a cell
@@ -81,6 +82,9 @@
 - A table's range may take in its headings, unless there's a row of headings straight above it. Its
   other text gives no name. A corner that moves with its loop is named along the loop, whichever way
   the table lies. Loops get their names before tables do.
+- A line is indented further only if it begins with the other's spaces and tabs, and has more. Blank
+  lines and comments don't count. However it's indented, a line never carries a statement on if it
+  begins with `column`, `data`, `end`, `except` or `loop`, and nor does a loop's first formula.
 - Printed values have no trailing zeros, and each row ends at its last filled cell.
 - `--places` changes only how figures are printed. A comment says "the same" only if the full figures
   are equal, so it may show one shortened figure twice.

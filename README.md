@@ -129,6 +129,9 @@ such as "Salary" over "GBP", takes its name from the lower one. `index`, `match`
 | `salary[row] = … for 9 to 46` | a line of a loop. With `for`, it runs on only those turns. |
 | `except salary[19] = …` | replaces the line above for one cell, which may be set to `blank` |
 
+Outside quoted text, a statement carries on only on lines that are indented further than its first.
+So does each line of a loop. One that's unfinished is refused, with the line where it stops.
+
 ## Edits that aren't listed
 A sheet doesn't record how far a formula was filled, so where a loop begins and ends is a guess.
 A cell that's left out of a loop keeps its contents, as a statement of its own, but it has no

@@ -4,6 +4,7 @@ import unicode
 import ./evaluate { Values }
 import ./formula { Formula, Function, Index, Offset, Reference }
 import ./grid { Address, Axis, Position, Strip }
+import ./layout { Layout }
 import ./parser
 import ./sheet { Refusal }
 
@@ -50,9 +51,10 @@ pub table line_word(axis: Axis) -> Str {
 pub fn parse(text: Str) -> List<Assignment> { parse_listing(text).assignments }
 
 pub fn parse_listing(text: Str) -> Listing {
-  var input = scan.new(text, scan.Comments { line: "//" }), reader = Reader {}
+  var input = scan.new(text, layout.comments), reader = Reader {}
+  lines = Layout.new(text)
   while input.skip_to_token() is not none {
-    reader.read_statement(edit input) catch e {
+    reader.read_statement(edit input, lines) catch e {
       fail Refusal { message: "line {e.line}: {e.message}" }
     }
   }
@@ -92,8 +94,24 @@ type Reader {
   loop_formulas: Int = 0,
 }
 
-fn Reader.read_statement(edit self, edit input: Scanner) {
-  if eat_keyword(edit input, "loop") { return @read_loop(edit input) }
+fn Reader.read_statement(edit self, edit input: Scanner, lines: Layout) {
+  if next_word(input) == "loop" { return @read_loop(edit input, lines) }
+  lines.read_next(edit input, begins_statement, own => @read_simple_statement(edit own))
+}
+
+// `row` isn't here, since it's also a loop's counter.
+fn begins_statement(code: Str) -> Bool {
+  next_word(scan.new(code)) is "column" | "data" | "end" | "except" | "loop"
+}
+
+// A loop's formulas are indented, but are never the rest of its first line.
+fn begins_loop_body(code: Str) -> Bool {
+  var input = scan.new(code)
+  _ = read_word(edit input)
+  input.eat_token("[") or begins_statement(code)
+}
+
+fn Reader.read_simple_statement(edit self, edit input: Scanner) {
   if eat_keyword(edit input, "data") { return @read_data(edit input) }
   for axis in Axis.all {
     if eat_keyword(edit input, line_word(axis)) { return @read_line_name(edit input, axis) }
@@ -151,19 +169,18 @@ fn Reader.read_data(edit self, edit input: Scanner) {
   }
 }
 
-// loop name: row 2 to 9 ... end
-fn Reader.read_loop(edit self, edit input: Scanner) {
-  _ = read_word(edit input)
-  input.expect_token(":")
-  word = read_word(edit input)
-  axis =
-    Axis.all.first_where(each => counter(each) == word) else fail input.error("expected row or col")
-  span = read_span(edit input, axis)
-
+// A loop's first line, each of its formulas and exceptions, and its `end` are separate statements.
+fn Reader.read_loop(edit self, edit input: Scanner, lines: Layout) {
+  (axis, span) = lines.read_next(edit input, begins_loop_body, read_loop_heading)
   var body = List<Assignment>()
   while not eat_keyword(edit input, "end") {
-    @loop_formulas += 1
-    body.append(@read_loop_formula(edit input, axis, span))
+    if input.skip_to_token() is none {
+      fail input.error_at(lines.end(), "expected a formula or end")
+    }
+
+    (strip, written) =
+      lines.read_next(edit input, begins_statement, own => @read_loop_formula(edit own, axis, span))
+    body.append(@read_exceptions(edit input, lines, strip, written))
   }
 
   // The sort is stable, so each turn keeps the order of the loop's lines.
@@ -172,13 +189,24 @@ fn Reader.read_loop(edit self, edit input: Scanner) {
   @assignments.append(body)
 }
 
-// name[row] = formula, then perhaps "for 3 to 9", and then any exceptions.
+// loop name: row 2 to 9
+fn read_loop_heading(edit input: Scanner) -> (Axis, Span) {
+  input.expect_token("loop")
+  _ = read_word(edit input)
+  input.expect_token(":")
+  word = read_word(edit input)
+  axis =
+    Axis.all.first_where(each => counter(each) == word) else fail input.error("expected row or col")
+  (axis, read_span(edit input, axis))
+}
+
+// name[row] = formula, and then perhaps "for 3 to 9".
 fn Reader.read_loop_formula(
   edit self,
   edit input: Scanner,
   axis: Axis,
   whole: Span,
-) -> List<Assignment> {
+) -> (Strip, Formula) {
   target = @read_reference(edit input, axis) else fail input.error("expected a formula or end")
   (:relative(0), :fixed(line)) = (target.index(axis), target.index(axis.other()))
     else fail input.error("a loop's formula has to set name[{counter(axis)}]")
@@ -190,22 +218,47 @@ fn Reader.read_loop_formula(
     fail input.error("the span is outside its loop")
   }
 
-  strip = Strip { axis, line, first: min(span.from, span.to), last: max(span.from, span.to) }
-  origin = Origin.loop_formula(@loop_formulas, axis)
-  var steps = Map.of(strip.cells(), cell => (cell, Assignment { cell, written, origin }))
-  while eat_keyword(edit input, "except") {
-    cell = @read_cell(edit input)
-    edit step = steps.get(cell) else fail input.error("the formula above doesn't set {cell}")
-    if step.origin is :exception { fail input.error("{cell} is set twice") }
+  (Strip { axis, line, first: min(span.from, span.to), last: max(span.from, span.to) }, written)
+}
 
+// The steps of a loop's formula, with any exceptions that come after it.
+fn Reader.read_exceptions(
+  edit self,
+  edit input: Scanner,
+  lines: Layout,
+  strip: Strip,
+  written: Formula,
+) -> List<Assignment> {
+  @loop_formulas += 1
+  origin = Origin.loop_formula(@loop_formulas, strip.axis)
+  var steps = Map.of(strip.cells(), cell => (cell, Assignment { cell, written, origin }))
+  while next_word(input) == "except" {
+    _ = input.skip_to_token()
     start = input.offset()
-    step = Assignment { ..@read_assignment(edit input, cell), origin: :exception }
+    step = lines.read_next(edit input, begins_statement, own => @read_exception(edit own, steps))
     _ = input.skip_to_token()
     comment = first_comment(input.text_since(start))
-    @exceptions.push(Exception { cell, written: step.written, replaced: written, comment })
+    @exceptions.push(Exception {
+      cell: step.cell,
+      written: step.written,
+      replaced: written,
+      comment,
+    })
+
+    steps[step.cell] = step
   }
 
   steps.values()
+}
+
+// except name[7] = formula
+fn Reader.read_exception(self, edit input: Scanner, steps: Map<Address, Assignment>) -> Assignment {
+  input.expect_token("except")
+  cell = @read_cell(edit input)
+  replaced = steps.get(cell) else fail input.error("the formula above doesn't set {cell}")
+  if replaced.origin is :exception { fail input.error("{cell} is set twice") }
+
+  Assignment { ..@read_assignment(edit input, cell), origin: :exception }
 }
 
 // Two slashes inside quotes don't begin a comment.
@@ -304,6 +357,11 @@ fn as_address(word: Str) -> Address? {
 fn read_word(edit input: Scanner) -> Text {
   _ = input.skip_to_token()
   input.eat_chars_while(is_name_char)
+}
+
+fn next_word(input: Scanner) -> Text {
+  var ahead = copy input
+  read_word(edit ahead)
 }
 
 fn eat_keyword(edit input: Scanner, keyword: Str) -> Bool {

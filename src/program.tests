@@ -88,3 +88,20 @@ test "any statement carries on only if it's indented further, or else is refused
     }
   }
 }
+
+test "a finished statement doesn't take in a line that isn't indented further" {
+  expect output("A1 = 5\n  - 3") == "2\n"
+  expect output("A1 = 5\n- 3") == "line 3: expected a cell or a declared name"
+  expect output("loop x: row 1 to 2\n  a[row] = 1\n  for 1 to 1\nend")
+    == "line 4: expected a formula or end"
+}
+
+test "an unfinished statement is refused with its last line" {
+  expect output("data A1:A3 = 1,\n    2,\n  3") == "1\n2\n3\n"
+  expect output("data A1:A3 = 1,\n  2,\nB1 = 5")
+    == "line 3: expected a number, a cell or a function"
+  expect output(
+    each("\tA1 =\n    B1 = 5", "  A1 =\nB1 = 5", "A1 =\rB1 = 5", "C1 = 1  A1 =\nB1 = 5")
+  ) == "line 2: expected a number, a cell or a function"
+  expect output("loop x: row 1 to 2\n  a[row] = 1\n\n") == "line 3: expected a formula or end"
+}
