@@ -708,3 +708,65 @@ test "an unfinished line is refused, and doesn't swallow the next" with scenario
     expect run_command("run -", input: input) == CommandResult { exit_code: 1, stderr }
   })
 }
+
+test "a typed-over final pot is listed, though the year before has no payment" with scenarios {
+  typed = """
+    Year,Paid,Pot
+    2027,100,1000
+    2028,100,=(C2+B2)*1.05
+    2029,100,=(C3+B3)*1.05
+    2030,,=(C4+B4)*1.05
+    2031,100,9999
+    """
+  listing = """
+    // 3 formulas, 1 copied region, 1 exception
+
+    column paid @ B
+    column pot @ C
+
+    data A1:C1 = "Year", "Paid", "Pot"
+
+    data A2:A6 = 2027, 2028, 2029, 2030, 2031
+    data paid[2]:paid[4] = 100, 100, 100
+    pot[2] = 1000
+    B6 = 100
+
+    loop pot: row 3 to 6
+      pot[row] = (pot[row - 1] + paid[row - 1]) * 1.05  // running value
+        except pot[6] = 9999  // C6: typed in; the loop would give 1563.069375
+    end
+
+    """
+  expect_translation(typed, listing)
+}
+
+test "a number typed over the last row's sum is listed, though an end of the sum is blank"
+    with scenarios {
+  typed = """
+    Year,Employee,Employer,Total
+    2027,100,200,=SUM(B2:C2)
+    2028,100,200,=SUM(B3:C3)
+    2029,100,200,=SUM(B4:C4)
+    2030,100,,999
+    """
+  listing = """
+    // 3 formulas, 1 copied region, 1 exception
+
+    column employee @ B
+    column employer @ C
+    column total @ D
+
+    data A1:D1 = "Year", "Employee", "Employer", "Total"
+
+    data A2:A5 = 2027, 2028, 2029, 2030
+    data employee[2]:employee[5] = 100, 100, 100, 100
+    data employer[2]:employer[4] = 200, 200, 200
+
+    loop total: row 2 to 5
+      total[row] = sum(employee[row]:employer[row])
+        except total[5] = 999  // D5: typed in; the loop would give 100
+    end
+
+    """
+  expect_translation(typed, listing)
+}
