@@ -412,3 +412,42 @@ test "a new formula in a block's first or last rows has a comment in each column
     expect text.contains("the formula changes at {cell}:")
   }
 }
+
+// The ways to read the payments in columns 2 to 4.
+type Payments = one_by_one | summed | summed_so_far
+
+fn Payments.in_row(self, row: Int) -> Term {
+  match self {
+    :one_by_one => :operation("+", :mark(mark(row, 2)), :mark(mark(row, 4)))
+    :summed => :function("SUM", [:range(mark(row, 2), mark(row, 4))])
+    :summed_so_far => :function("SUM", [:range(mark(first_row, 2, is_fixed: true), mark(row, 4))])
+  }
+}
+
+test "a number typed over either end of a loop is listed, whichever of its payments are blank" (
+  seed: u64,
+  payments: Payments,
+  is_running: Bool,
+  is_last: Bool,
+) {
+  var rng = random.new(seed), cells = rates()
+  last_row = first_row + rng.between(4, 8)
+  lag = if is_running { rng.below(2) } else { 0 }
+  top = if is_running { first_row + 1 } else { first_row }
+  spot = Spot { row: if is_last { last_row } else { top }, column: 5 }
+  for column in 1..=5 {
+    cells[Spot { row: first_row - 1, column }] = label("Fund {column}")
+    for row in first_row..=last_row {
+      is_blank = row == spot.row - lag and 2 <= column <= 4 and rng.below(2) == 0
+      if not is_blank { cells[Spot { row, column }] = amount(rng.between(100, 999)) }
+    }
+  }
+
+  for row in top..=last_row {
+    before = if is_running { Term.mark(mark(row - 1, 5)) } else { amount(0) }
+    cells[Spot { row, column: 5 }] = :operation("+", before, payments.in_row(row - lag))
+  }
+
+  made = Table { cells, last_row, last_column: 5 }
+  expect_listed(edit rng, made.cells, made.edited([(spot, :typed_over)]))
+}
