@@ -69,9 +69,10 @@
   values, totals, three copies of another formula, and a run as long as the region aren't. They're
   written as statements of their own.
 - One blank or one text just past the end is an exception if the table goes on beside it, or if it
-  cuts a running value off from its starting value. So is one number whose input is blank. Neither
-  is if it's the first cell in its column, or if its row begins with a label, such as "Total", and
-  the region's end row doesn't.
+  cuts a running value off from its starting value. So is one number with a blank input, in any row
+  or at an end of a range, unless it's a starting value. Neither is if column A has a label, such as
+  "Total", in its row and not in the region's end row. Nor is the first cell in a column, apart from a
+  number in place of a sum along a row that has a figure to add.
 - Where one region directly follows another, a comment says that the formula changes there.
 - Regions that feed each other share a loop. If no single loop can run a region, it's written as
   several, each with its own exceptions.

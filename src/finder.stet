@@ -238,8 +238,11 @@ fn Finder.add_doubtful_ends(edit self) {
 fn Finder.doubtful_end(self, core: Strip, pattern: Formula, step: Int) -> Address? {
   edge = if step < 0 { core.start() } else { core.end() }
   cell = try edge.moved(core.axis, step)
-  if @taken.has(cell) or @may_be_heading_or_total(cell, edge, core.axis) { return none }
-  if not @looks_edited(cell, edge, core, pattern) { return none }
+  is_edit = not @taken.has(cell)
+    and not @may_be_heading(cell, core.axis, pattern)
+    and not @may_be_total(cell, edge, core.axis)
+    and @looks_edited(cell, edge, core, pattern)
+  if not is_edit { return none }
 
   is_run = cell.moved(core.axis, step) is some(next)
     and @source.kind(next) == @source.kind(cell)
@@ -255,8 +258,10 @@ fn Finder.looks_edited(self, cell: Address, edge: Address, core: Strip, pattern:
     :blank | :label => (@table_goes_on(cell, edge, core.axis, pattern)
         or @cuts_off_start(cell, edge, pattern))
       and @would_fit(pattern, cell, core)
-    :constant => level_inputs(pattern, core.axis).any(input => @is_missing(input, cell))
-      and @would_fit(pattern, cell, core, may_lack_input: true)
+    :constant => {
+      missing = @missing_inputs(pattern, cell, core)
+      not missing.is_empty() and @would_fit(pattern, cell, core, excused: missing)
+    }
   }
 }
 
@@ -268,8 +273,23 @@ fn Finder.cuts_off_start(self, cell: Address, edge: Address, pattern: Formula) -
   })
 }
 
-fn Finder.is_missing(self, input: Reference, cell: Address) -> Bool {
-  input.resolve(cell) is some(target) and @source.kind(target) is :blank
+// The moving references that would find a blank from this cell. Those farther out count only if
+// another finds something there, since a number with nothing before it is a starting value.
+fn Finder.missing_inputs(self, pattern: Formula, cell: Address, core: Strip) -> List<Reference> {
+  var missing = List<Reference>(), missing_beyond = List<Reference>(), has_start = false
+  for reference in pattern.references() {
+    if reference.index(core.axis) is :fixed(_) { continue }
+
+    target = reference.resolve(cell) else continue
+    match (@source.kind(target), is_farther_out(target, cell, core)) {
+      (:blank, false) => missing.push(reference)
+      (:blank, true) => missing_beyond.push(reference)
+      (_, true) => has_start = true
+      else => {}
+    }
+  }
+
+  if has_start { missing + missing_beyond } else { missing }
 }
 
 // What a formula reads in its own row, or going across, in its own column. A range that lies wholly
@@ -302,10 +322,23 @@ fn Finder.goes_on(self, inward: Address?, outward: Address?) -> Bool {
   }
 }
 
-// Whether the cell is the first in its column, or its row begins with a label such as "Total".
-fn Finder.may_be_heading_or_total(self, cell: Address, edge: Address, axis: Axis) -> Bool {
-  above = cell.moved(axis, -1) else return true
-  @source.kind(above) is :blank or (@is_labeled(cell, axis) and not @is_labeled(edge, axis))
+// The first cell in a column may be, unless it's a number in a row that has figures to add up.
+fn Finder.may_be_heading(self, cell: Address, axis: Axis, pattern: Formula) -> Bool {
+  if cell.moved(axis, -1) is some(above) and @source.kind(above) is not :blank { return false }
+
+  ranges = pattern.areas(cell).filter(area => {
+    area.length(axis) == 1
+      and area.first_line(axis).first == cell.position(axis)
+      and not area.is_one_cell()
+  })
+
+  parts = ranges.flat_map(area => area.filled(@source.cells))
+  @source.kind(cell) is not :constant or parts.all(part => @source.kind(part) is :label)
+}
+
+// Whether the cell's row has a label such as "Total" in the first column.
+fn Finder.may_be_total(self, cell: Address, edge: Address, axis: Axis) -> Bool {
+  @is_labeled(cell, axis) and not @is_labeled(edge, axis)
 }
 
 fn Finder.is_labeled(self, cell: Address, axis: Axis) -> Bool {
@@ -330,14 +363,11 @@ fn Finder.would_fit(
   pattern: Formula,
   cell: Address,
   core: Strip,
-  may_lack_input: Bool = false,
+  excused: List<Reference> = [],
 ) -> Bool {
   if pattern.areas(cell).any(area => area.has(cell)) { return false }
 
-  pattern.references().all(reference => {
-    is_excused = may_lack_input and reference.is_level(core.axis) and @is_missing(reference, cell)
-    is_excused or @finds_input(reference, cell, core)
-  })
+  pattern.references().all(input => excused.has(input) or @finds_input(input, cell, core))
 }
 
 fn is_farther_out(target: Address, cell: Address, core: Strip) -> Bool {

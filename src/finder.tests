@@ -199,3 +199,14 @@ test "a block follows a taller one only from three rows, if it touches it in jus
 test "a block that's turned doesn't turn its formula's other blocks" {
   expect found_across("1pppp ".repeat(4) + "1qqqq ".repeat(3) + "_ 1qqq 1qqq") == "C10:E10 C11:E11"
 }
+
+test "a number typed over a sum with a blank end is listed, even at the top of its column" {
+  sums = "1,1,=SUM(A2:B2)\n1,1,=SUM(A3:B3)"
+  expect found("{each("1,", ",1")},999\n{sums}") == "C1:C3!C1"
+  expect found("{each(",", "Pay,")},2027\n{sums}") == "C2:C3"
+}
+
+test "a starting value isn't an edit, though the row before it has no payment" {
+  pots = "1,100,1000\n2,100,=C2+B2\n3,100,=C3+B3\n4,100,=C4+B4"
+  expect found("{each("", "0", "Year,,Pot", "0,,Pot")}\n{pots}") == "C3:C5"
+}
