@@ -770,3 +770,84 @@ test "a number typed over the last row's sum is listed, though an end of the sum
     """
   expect_translation(typed, listing)
 }
+
+test "a result straight under a table is a statement of its own" with scenarios {
+  typed = """
+    Year,Age,Pot
+    2027,60,1000
+    =A2+1,=B2+1,=C2+B3*10
+    =A3+1,=B3+1,=C3+B4*10
+    =A4+1,=B4+1,=C4+B5*10
+    Pension,=C5/20
+    """
+  listing = """
+    // 10 formulas, 3 copied regions, 0 exceptions
+
+    column year @ A
+    column age @ B
+    column pot @ C
+
+    data A1:C1 = "Year", "Age", "Pot"
+    A6 = "Pension"
+
+    year[2] = 2027
+    age[2] = 60
+    pot[2] = 1000
+
+    loop year: row 3 to 5
+      year[row] = year[row - 1] + 1  // running value
+    end
+
+    loop age: row 3 to 5
+      age[row] = age[row - 1] + 1  // running value
+    end
+
+    loop pot: row 3 to 5
+      pot[row] = pot[row - 1] + age[row] * 10  // running value
+    end
+
+    pension @ B6 = pot[5] / 20
+
+    """
+  expect_translation(typed, listing)
+}
+
+test "a labeled row's edits are listed if a copied formula carries on into it" with scenarios {
+  typed = """
+    Year,Age,Pot
+    2027,60,1000
+    =A2+1,=B2+1,=C2+B3*10
+    =A3+1,=B3+1,=C3+B4*10
+    =A4+1,=B4+1,=C4+B5*10
+    Final,=B5+1,9999
+    """
+  listing = """
+    // 10 formulas, 3 copied regions, 2 exceptions
+
+    column year @ A
+    column age @ B
+    column pot @ C
+
+    data A1:C1 = "Year", "Age", "Pot"
+
+    year[2] = 2027
+    age[2] = 60
+    pot[2] = 1000
+
+    loop year: row 3 to 6
+      year[row] = year[row - 1] + 1  // running value
+        except year[6] = "Final"  // A6: typed in; the loop would give 2031
+    end
+
+    loop age: row 3 to 6
+      age[row] = age[row - 1] + 1  // running value
+    end
+
+    loop pot: row 3 to 6
+      pot[row] = pot[row - 1] + age[row] * 10  // running value
+        except pot[6] = 9999  // C6: typed in; the loop would give 3500
+    end
+
+    """
+  expect_translation(typed, listing)
+}
