@@ -451,3 +451,43 @@ test "a number typed over either end of a loop is listed, whichever of its payme
   made = Table { cells, last_row, last_column: 5 }
   expect_listed(edit rng, made.cells, made.edited([(spot, :typed_over)]))
 }
+
+fn with_margin(cells: Cells, width: Int) -> Cells {
+  Map.of_pairs(
+    cells.map(
+      (spot, term) => (
+        Spot { ..spot, column: spot.column + width },
+        term.with_marks(each => Mark {
+          ..each,
+          spot: Spot { ..each.spot, column: each.spot.column + width },
+        }),
+      )
+    )
+  )
+}
+
+test "nothing in a labeled row under a table is listed, though an edit just above it is" (
+  seed: u64,
+  change: Edit?,
+) {
+  var rng = random.new(seed)
+  var made = draw_table(edit rng)
+  for row in made.last_row + 1..=made.last_row + rng.between(1, 2) {
+    made.cells[Spot { row, column: 1 }] = label("Pension")
+    for column in 2..=made.last_column {
+      last = Term.mark(mark(made.last_row, rng.between(1, made.last_column)))
+      spot = Spot { row, column }
+      match rng.below(4) {
+        0 => _ = made.cells.swap_remove(spot)
+        1 => made.cells[spot] = amount(20)
+        2 => made.cells[spot] = label("a year")
+        else => made.cells[spot] = :operation("/", last, amount(10 * row + column))
+      }
+    }
+  }
+
+  above = Spot { row: made.last_row, column: rng.between(2, made.last_column) }
+  edited = if change is some(chosen) { made.edited([(above, chosen)]) } else { made.cells }
+  margin = rng.below(3)
+  expect_listed(edit rng, with_margin(made.cells, margin), with_margin(edited, margin))
+}
