@@ -68,6 +68,9 @@
 - A cell just past a region's end is an exception if the formula would make sense there. Starting
   values, totals, three copies of another formula, and a run as long as the region aren't. They're
   written as statements of their own.
+- A row just below a loop holds results, and none of that loop's exceptions, if it begins with text,
+  the loop's last row doesn't, and no copied formula carries on down into it. A row begins at its first
+  filled cell. A blank or text that cuts a running value off from its starting value is no result.
 - One blank or one text just past the end is an exception if the table goes on beside it, or if it
   cuts a running value off from its starting value. So is one number with a blank input, in any row
   or at an end of a range, unless it's a starting value. Neither is if column A has a label, such as

@@ -6,7 +6,13 @@ import ./grid { Address, Axis, Position, Strip }
 import ./region { Region }
 import ./sheet { Sheet }
 
-type Finder { source: read Sheet, taken: Set<Address> = Set(), regions: List<Region> = [] }
+type Finder {
+  source: read Sheet,
+  // The rows that a copied formula carries on down into, and likewise the columns.
+  carried_into: Set<(Axis, Position)> = Set(),
+  taken: Set<Address> = Set(),
+  regions: List<Region> = [],
+}
 
 // The copies of one formula that are in one column, or in one row.
 data Line { group: Int, axis: Axis, copies: List<Address> }
@@ -20,7 +26,17 @@ pub fn find_regions(source: Sheet) -> List<Region> {
 
   var finder = Finder { source }
   groups = copies.entry_list().sorted_by(entry => -entry.value.size)
-  directions = blocks.directions(groups.map(group => finder.footprint(group.key, group.value)))
+  var footprints = List<Set<Address>>()
+  for group in groups {
+    fills = Axis.all.flat_map(axis => finder.free_strips(group.key, group.value, axis))
+    for fill in fills { finder.mark_carried(fill) }
+
+    // With its edits, a block has the shape that it was filled in.
+    edits = fills.flat_map(fill => finder.edits_inside(fill, group.key))
+    footprints.push(Set.of(group.value + edits))
+  }
+
+  directions = blocks.directions(footprints)
   var lines = List<Line>()
   for index, group in groups {
     for axis in directions[index].axes() {
@@ -52,19 +68,8 @@ pub fn find_regions(source: Sheet) -> List<Region> {
   finder.regions.sorted_by(found => found.strip.start())
 }
 
-// The copies and the hand edits between them, which give a block the shape that it was filled in.
-fn Finder.footprint(self, pattern: Formula, copies: [Address]) -> Set<Address> {
-  var cells = Set.of(copies)
-  for axis in Axis.all {
-    for _, in_line in copies.group_by(cell => cell.line(axis)) {
-      if Strip.spanning(axis, in_line).length() == in_line.size { continue }
-      for core in @strips_through(pattern, in_line, axis) {
-        cells.extend(@edits_inside(core, pattern))
-      }
-    }
-  }
-
-  cells
+fn Finder.mark_carried(edit self, fill: Strip) {
+  for position in fill.first + 1..=fill.last { _ = @carried_into.add((fill.axis, position)) }
 }
 
 // The strip may lie across the real loops. So another formula or a blank in it may be a subtotal or
@@ -126,6 +131,8 @@ fn Finder.strips_through(self, pattern: Formula, copies: [Address], axis: Axis) 
 // The index of the first copy after the split. Ties go to the middle, to keep the recursion
 // shallow.
 fn Finder.split_point(self, pattern: Formula, copies: [Address], axis: Axis) -> Int? {
+  if Strip.spanning(axis, copies).length() == copies.size { return none }
+
   gaps = List.filled_by(copies.size - 1, at => Gap {
     span: Strip.spanning(axis, copies[at..at + 2]),
     copies_before: at + 1,
@@ -183,7 +190,7 @@ fn Finder.ends_table(self, inside: [Address], span: Strip, pattern: Formula) -> 
 }
 
 // Counts the cells past one end of the copies that look like copies edited by hand. They have to
-// be told from starting values, totals, a run of data and a change of rule.
+// be told from starting values, totals, results, a run of data and a change of rule.
 fn Finder.edits_beyond(self, core: Strip, pattern: Formula, step: Int) -> Int {
   var edits = 0, edge = if step < 0 { core.start() } else { core.end() }
   while edge.moved(core.axis, step) is some(cell) {
@@ -191,6 +198,7 @@ fn Finder.edits_beyond(self, core: Strip, pattern: Formula, step: Int) -> Int {
       and @may_be_edit(cell, edge, core.axis)
       and @source.at(cell) != pattern
       and not @is_total(cell, core)
+      and not @is_result(cell, core)
       and not @starts_rule(cell, core.axis, step)
       and @would_fit(pattern, cell, core)
     if not is_edit { break }
@@ -253,14 +261,15 @@ fn Finder.doubtful_end(self, core: Strip, pattern: Formula, step: Int) -> Addres
 // A blank or text looks edited where the table or its running value goes on, and a number where its
 // input is missing.
 fn Finder.looks_edited(self, cell: Address, edge: Address, core: Strip, pattern: Formula) -> Bool {
+  is_in_table = not @is_result(cell, core)
   match @source.kind(cell) {
     :formula => false
-    :blank | :label => (@table_goes_on(cell, edge, core.axis, pattern)
+    :blank | :label => ((is_in_table and @table_goes_on(cell, edge, core.axis, pattern))
         or @cuts_off_start(cell, edge, pattern))
       and @would_fit(pattern, cell, core)
     :constant => {
       missing = @missing_inputs(pattern, cell, core)
-      not missing.is_empty() and @would_fit(pattern, cell, core, excused: missing)
+      is_in_table and not missing.is_empty() and @would_fit(pattern, cell, core, excused: missing)
     }
   }
 }
@@ -284,7 +293,7 @@ fn Finder.missing_inputs(self, pattern: Formula, cell: Address, core: Strip) -> 
     match (@source.kind(target), is_farther_out(target, cell, core)) {
       (:blank, false) => missing.push(reference)
       (:blank, true) => missing_beyond.push(reference)
-      (_, true) => has_start = true
+      (_, true) if not @is_result(target, core) => has_start = true
       else => {}
     }
   }
@@ -343,6 +352,15 @@ fn Finder.may_be_total(self, cell: Address, edge: Address, axis: Axis) -> Bool {
 
 fn Finder.is_labeled(self, cell: Address, axis: Axis) -> Bool {
   @source.kind(axis.address(1, cell.position(axis))) is :label
+}
+
+// Whether the cell is in a row of results below the strip, such as `Pension,=C5/20`.
+fn Finder.is_result(self, cell: Address, core: Strip) -> Bool {
+  position = cell.position(core.axis)
+  position > core.last
+    and @source.begins_with_text(cell, core.axis)
+    and not @source.begins_with_text(core.at(position - 1), core.axis)
+    and not @carried_into.has((core.axis, position))
 }
 
 fn Finder.is_total(self, cell: Address, core: Strip) -> Bool {

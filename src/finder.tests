@@ -210,3 +210,17 @@ test "a starting value isn't an edit, though the row before it has no payment" {
   pots = "1,100,1000\n2,100,=C2+B2\n3,100,=C3+B3\n4,100,=C4+B4"
   expect found("{each("", "0", "Year,,Pot", "0,,Pot")}\n{pots}") == "C3:C5"
 }
+
+test "a row holds results only if no formula carries on into it, even past an edit" {
+  rows = "1,60,1000\n2,=B1+1,=C1*2\n3,=B2+1,=C2*2\n4,70,=C3*2"
+  expect found("{rows}\nFinal,=C4/20,9999") == "B2:B4!B4 C2:C4"
+  expect found("{rows}\nFinal,=B4+1,9999") == "B2:B5!B4 C2:C5!C5"
+}
+
+test "a row doesn't hold results if the loop's last row begins with text too" {
+  expect found("Ann,1,=B1*2\nBob,1,=B2*2\nCy,1,9999") == "C1:C3!C3"
+}
+
+test "a result under a loop that goes up doesn't make an edit of its starting value" {
+  expect found("1,5,=C2+B2\n2,5,=C3+B3\n3,5,1000\nCost,,=C1/20") == "C1:C2"
+}
