@@ -56,8 +56,9 @@
   column, or for each row if it's wider than it's tall. Where two formulas compete for a cell, the
   one with more copies in its own column or row gets it.
 - Rows of typed numbers or text inside a block count towards its height. So do blanks and other
-  formulas, if its copies read each other down the column. None count if three or more copies, no two
-  together, alternate with them, and one of those rows begins with text. Likewise for its width.
+  formulas, if its copies read each other down the column and not along the row. None count if three
+  or more copies, no two together, alternate with them, and one of those rows begins with text.
+  Likewise for its width. A formula's blocks are measured together.
 - A block of three or more rows goes down, whatever its shape, if it's straight above or below a
   taller block that goes down, in just the same columns. Likewise across. If both apply, it goes down.
 - Whatever lies between copies is an exception. But a region is split at a row (or, going across, a

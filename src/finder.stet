@@ -73,7 +73,7 @@ fn Finder.mark_carried(edit self, fill: Strip) {
 }
 
 // The strip may lie across the real loops. So another formula or a blank in it may be a subtotal or
-// a spacer, unless a value runs through it. Labeled rows that alternate are inputs and results.
+// a spacer, unless a value runs just this way. Labeled rows that alternate are inputs and results.
 fn Finder.edits_inside(self, core: Strip, pattern: Formula) -> List<Address> {
   cells = core.cells()
   copies = cells.filter(cell => @source.at(cell) == pattern)
@@ -84,18 +84,19 @@ fn Finder.edits_inside(self, core: Strip, pattern: Formula) -> List<Address> {
   alternates = gaps.size > 1 and gaps.all(gap => not gap.is_empty())
   if alternates and cells.any(cell => @source.begins_with_text(cell, core.axis)) { return [] }
 
-  runs_through = pattern.references()
-    .any(reference => copies.any(cell => @reads_copy(reference, cell, core.axis)))
+  runs_through =
+    @runs_along(core.axis, pattern, copies) and not @runs_along(core.axis.other(), pattern, copies)
   gaps
     .filter(gap => runs_through or gap.all(cell => @source.kind(cell) is :constant | :label))
     .flat_map(gap => gap)
 }
 
-// Whether the reference leads from a copy to another in the same line.
-fn Finder.reads_copy(self, reference: Reference, cell: Address, axis: Axis) -> Bool {
-  reference.resolve(cell) is some(target)
-    and target.line(axis) == cell.line(axis)
-    and @source.at(target) == @source.at(cell)
+// Whether one of the copies reads another in its own column, or going across, in its own row.
+fn Finder.runs_along(self, axis: Axis, pattern: Formula, copies: [Address]) -> Bool {
+  pattern.references().any(reference => copies.any(cell => {
+    target = reference.resolve(cell) else return false
+    target.line(axis) == cell.line(axis) and @source.at(target) == pattern
+  }))
 }
 
 // The strips through the copies that no region has taken yet.

@@ -224,3 +224,11 @@ test "a row doesn't hold results if the loop's last row begins with text too" {
 test "a result under a loop that goes up doesn't make an edit of its starting value" {
   expect found("1,5,=C2+B2\n2,5,=C3+B3\n3,5,1000\nCost,,=C1/20") == "C1:C2"
 }
+
+test "other columns between like ones don't turn a table whose values run both ways" {
+  rows = [2, 3, 4].map(row => {
+    "1,=B{row - 1}+A{row},=A{row}*2,=D{row - 1}+C{row},=E{row - 1}+D{row}"
+  })
+
+  expect found("1,1,,1,1\n{rows.join("\n")}") == "B2:B4 C2:C4 D2:D4 E2:E4"
+}
