@@ -26,17 +26,7 @@ pub fn find_regions(source: Sheet) -> List<Region> {
 
   var finder = Finder { source }
   groups = copies.entry_list().sorted_by(entry => -entry.value.size)
-  var footprints = List<Set<Address>>()
-  for group in groups {
-    fills = Axis.all.flat_map(axis => finder.free_strips(group.key, group.value, axis))
-    for fill in fills { finder.mark_carried(fill) }
-
-    // With its edits, a block has the shape that it was filled in.
-    edits = fills.flat_map(fill => finder.edits_inside(fill, group.key))
-    footprints.push(Set.of(group.value + edits))
-  }
-
-  directions = blocks.directions(footprints)
+  directions = blocks.directions(groups.map(group => finder.survey(group.key, group.value)))
   var lines = List<Line>()
   for index, group in groups {
     for axis in directions[index].axes() {
@@ -68,8 +58,16 @@ pub fn find_regions(source: Sheet) -> List<Region> {
   finder.regions.sorted_by(found => found.strip.start())
 }
 
-fn Finder.mark_carried(edit self, fill: Strip) {
-  for position in fill.first + 1..=fill.last { _ = @carried_into.add((fill.axis, position)) }
+// Follows a formula both ways, before any cell is taken, and notes how far it's carried. Returns
+// its copies and the edits between them, which give its blocks the shapes that they were filled in.
+fn Finder.survey(edit self, pattern: Formula, copies: [Address]) -> Set<Address> {
+  var footprint = Set.of(copies)
+  for fill in Axis.all.flat_map(axis => @free_strips(pattern, copies, axis)) {
+    for position in fill.first + 1..=fill.last { _ = @carried_into.add((fill.axis, position)) }
+    footprint.extend(@edits_inside(fill, pattern))
+  }
+
+  footprint
 }
 
 // The strip may lie across the real loops. So another formula or a blank in it may be a subtotal or
@@ -77,6 +75,8 @@ fn Finder.mark_carried(edit self, fill: Strip) {
 fn Finder.edits_inside(self, core: Strip, pattern: Formula) -> List<Address> {
   cells = core.cells()
   copies = cells.filter(cell => @source.at(cell) == pattern)
+  if copies.size == cells.size { return [] }
+
   gaps = List.filled_by(copies.size - 1, at => {
     Strip.spanning(core.axis, copies[at..at + 2]).inner_cells()
   })
