@@ -1,9 +1,9 @@
 # Notes
 
 ## Open questions
-- Should `translate --places` also shorten the numbers that were typed into cells and formulas? That
-  would break rule 1: at two places a rate of 0.035 would become 0.04, and the program would give
-  another pension. So for now they're printed in full, and only the figures in comments are shortened.
+- Should the way that a block's values run outrank its shape? Rows of inputs between rows that share a
+  formula look just like rows that were typed over, so they count towards its height. That can turn an
+  unedited table of only a few years, and list its inputs as edits. For now, shape chooses.
 
 ## Rules that must always hold
 1. The program gives every cell exactly the value that my sheet gives it.

@@ -49,6 +49,10 @@ Semicolons and tabs don't separate cells. A sheet is refused if a cell has `=` s
 them, unless the cell begins with `'`, or that's in a formula's quoted text. Such an export with no
 formulas is still read as text, and this rule can't see a formula in the first column.
 
+A cell of nothing but spaces or tabs is blank. Spaces around a number, an error or a formula are
+ignored, so ` =1+1` is a formula. Text keeps its spaces, and a leading `'` has to come before any. A
+space inside a number, as in `42 000`, or a no-break space beside it, makes it text.
+
 | | |
 |-|-|
 | Numbers | `42000`, `-0.5`, `3%`, `1E-5`, `TRUE` (1), `FALSE` (0). They have eighteen decimal places, and a size below 10,000,000,000,000. |
@@ -70,9 +74,6 @@ This is still fixed point. Each operation is rounded once, with a half going awa
 An exponent may be fractional, as in `1.05^(1/12)`. That gives the true power of the two stored
 numbers, rounded once, so `1.21^0.5` is 1.1 but `8^(1/3)` is 1.999999999999999999. One that's within
 1E-30 of halfway may be rounded either way. With a fractional exponent, a negative base gives `#NUM!`.
-
-A long range in every row, such as `SUM(B$2:B9)`, takes four times as long for twice the rows:
-a moment for 480 months, but about 15 seconds and up to 1 GB for 14,600 days.
 
 ## Lookups
 This sheet finds each member's contribution rate in a table of age bands:
@@ -112,7 +113,7 @@ The program begins with a warning for each failed search that its cell shows, ea
 **Limits.** A table has to be a range such as `$D$2:$E$4`. There are no wildcards, whole-column ranges
 such as `D:E`, or references to other sheets. Bands that are out of order anywhere give `#N/A`, where
 a spreadsheet may give a figure. Ten thousand lookups in a table of 100 rows take under a second, and
-the time grows with the size of the table.
+time and memory [grow with the size of the table](#other-limits).
 
 ## Programs
 A program runs from top to bottom, and sets each cell once. You can change it and run it again. Its
@@ -130,7 +131,8 @@ such as "Salary" over "GBP", takes its name from the lower one. `index`, `match`
 | `except salary[19] = …` | replaces the line above for one cell, which may be set to `blank` |
 
 Outside quoted text, a statement carries on only on lines that are indented further than its first.
-So does each line of a loop. One that's unfinished is refused, with the line where it stops.
+So does each line of a loop. One that's unfinished is refused, with the line where it stops. Keep
+statements level with each other: `B1 = 5`, indented under `A1 =`, carries it on as a comparison.
 
 ## Edits that aren't listed
 A sheet doesn't record how far a formula was filled, so where a loop begins and ends is a guess.
@@ -142,12 +144,19 @@ These aren't listed at the start or the end of a loop. For a loop that goes acro
 "column".
 - A change to a starting value or a total, or an edit that looks like one: a formula that reads both
   ends of the loop, or a blank or a stray number in a row that begins with a label such as "Total".
+- Any edit in a last row that begins with text, if the row above doesn't, and no copied formula carries
+  on down into it. That's taken for a row of results, such as `Pension,=C5/20`.
 - A run of edits that's as long as the copies that remain.
 - Two or more cleared cells together. Likewise two or more texts, unless the column beside them is
-  filled that far with one formula. After a single cleared cell, any edit that's farther out.
-- A cleared cell or text at the very top of a column, or beside a starting value, or where nothing
-  shows that the table goes on. Years that are typed as text don't show that, and for a sum along
-  the row, only a filled formula beside it does.
+  filled that far with one formula. After a single cleared cell, or a number with a blank input, any
+  edit that's farther out.
+- A cleared cell or text beside a starting value, or where nothing shows that the table goes on. Years
+  that are typed as text don't show that. If the loop reads its own row, it takes a filled formula
+  beside the cell, or an input that's filled in both that row and the loop's nearest. For a sum along
+  the row, only the formula will do.
+- A cleared cell, text, or a number with a blank input, at the top of a column or under an empty cell,
+  as when an empty row follows the headings. A number in place of a sum along the row is still listed,
+  if there's a figure to add.
 - Another formula, or two or more numbers, where the loop's inputs are blank. Any edit where they're
   headings, or text that the loop doesn't usually read.
 - Any edit where a range that moves with the loop, such as a sliding table, would end in an empty row.
@@ -158,10 +167,48 @@ These split a loop in two, and aren't listed.
 - Three or more copies of another formula, if they outnumber the loop's copies on one side. A
   comment says where the formula changes, if the two loops meet. If just one of the old copies is
   left on that side, it's listed as the exception, though it's the one that wasn't edited.
+- Two like edits together, if the loop's formula has more copies along a row elsewhere. Comments say
+  where the formula changes.
 - A formula that's dragged across more cells than the loop has copies. It gets a loop of its own.
 - So many edits that the copies are scattered among them. A single copy makes no loop.
 
-The guess can also err the other way, and list data, or a typed total with no label, as an exception.
+A block of one formula goes across if it's wider than it's tall, and otherwise down, whichever way its
+values run. Its other blocks are measured with it. **If it goes across, an edit to a whole row of it
+isn't listed,** and a value that runs down isn't called running.
+- Rows that are typed over inside a block count towards its height, but its first and last rows don't
+  once they're edited. Rows that are cleared or have another formula count only if its values run down
+  and not across. Edits in every other row don't, if the rows are labeled.
+- A block of three or more rows also goes down if it's straight above or below a taller one that goes
+  down, in just the same columns. If it's left going across, no comment says that the formula changes.
+
+The guess can also err the other way, and list these though nobody edited them.
+- Data, or a typed total with no label. That includes inputs between rows that share a formula.
+- A result straight under a loop whose last row begins with text too, or beside a formula that carries on.
+- Headings that are numbers, such as years, and the starting values next to them or under a rate.
+- The label of a row of totals, if the two cells above its start are copies of each other.
+- The gap, heading and starting value between two tables that share a formula, if a list of figures
+  runs past at the side.
+
+## Other limits
+**Slow sheets**
+- A long range in every row, such as `SUM(B$2:B9)`, takes four times as long for twice the rows: a
+  moment for 480 months, but about 15 seconds and up to 1 GB for 14,600 days. If interest on that sum
+  is paid into it now and then, `translate` takes minutes: two if it's yearly, and over six if monthly.
+- A balance of 14,600 rows, with a rate typed into each row's formula, takes over two minutes to translate.
+- 20,000 lookups in a table of 20,000 rows take nearly 8 GB, and a minute for `values` or over four
+  for `translate`.
+
+**Names and warnings**
+- A name can come from the wrong label. A salary beside "J Smith" is `j_smith`, a row that begins
+  `Salary,GBP` is `gbp`, a label after its figure names the next one, and a column that's headed by a
+  number takes its name from a table higher up.
+- There's no warning for a `$` that's forgotten at just one corner of a table, as in `D2:D$5`, or for a
+  formula in braces, such as `{=SUM(A2:A3*2)}`, which is text.
+
+**Programs that you edit.** `run` exits with 0 for each of these slips.
+- A cell that the program never sets is blank, as when a loop is cut short.
+- In a loop across, `pay[row]` is the column ROW, and `pay[end]` the column END.
+- A bare CR doesn't end a comment, so a translation that's saved with those line endings prints nothing.
 
 ## How far to trust it
 **Proved**
@@ -214,6 +261,8 @@ find a mistake in that code.
   takes repeated square roots.
 - Where regions begin and end. Drawn tables, going down and across, have cells typed over, cleared,
   turned to text, changed, stripped of a `$` or dragged over. Just those cells have to be listed,
-  with the figures that the small spreadsheet gives when the formula is put back.
+  with the figures that the small spreadsheet gives when the formula is put back. They include nearly
+  square blocks, blank inputs and rows of results.
+- Where a program's statements end. Each kind is broken off at the places where it's unfinished.
 - Reading the CSV file into cells, and refusing an export with semicolons or tabs.
 - The names, the warnings, the other comments and the words of a refusal.

@@ -1,4 +1,6 @@
 # Reviews
+Bugs 1, 4, 7 and 8 have since been fixed, as have bug 10's labelled total and the missing warnings for
+dates and `GBP 42000`. README.md gives the other findings as limits.
 
 ## 2027-01-08, of b3f6960
 Tried on the built program:
