@@ -174,7 +174,8 @@ These split a loop in two, and aren't listed.
 
 A block of one formula goes across if it's wider than it's tall, and otherwise down, whichever way its
 values run. Its other blocks are measured with it. **If it goes across, an edit to a whole row of it
-isn't listed,** and a value that runs down isn't called running.
+isn't listed,** and a value that runs down isn't called running. All of this also holds with rows
+and columns swapped.
 - Rows that are typed over inside a block count towards its height, but its first and last rows don't
   once they're edited. Rows that are cleared or have another formula count only if its values run down
   and not across. Edits in every other row don't, if the rows are labeled.
