@@ -22,8 +22,8 @@ A file named `-` is standard input. The exit code is 1 if the input is refused, 
 command line or an unreadable file, and 3 if output was lost.
 
 ## Pounds and pence
-Figures are printed to as many as eighteen decimal places. To shorten them, write `--places N` after
-any of the commands, where N is a whole number from 0 to 18:
+Figures are printed to as many as eighteen decimal places, with no trailing zeros. To shorten them,
+write `--places N` after any of the commands, where N is a whole number from 0 to 18:
 
     $ echo '2027,=100/3,=100/3,=100/3,=SUM(B1:D1)' | out/unsheet values --places 2 -
     2027,33.33,33.33,33.33,100
@@ -36,8 +36,8 @@ sum of its printed parts,** as it is here, or more if there are many parts.
 number may round up to 10000000000000. Text and errors are printed as they are.
 
 `translate` shortens the figures in its comments, and says "the same" only if the full figures are
-equal. Numbers that were typed into cells and formulas stay in full, so that the program still gives
-exactly the sheet's values:
+equal, so a comment may show one shortened figure twice. Numbers that were typed into cells and
+formulas stay in full, so that the program still gives exactly the sheet's values:
 
     except pot[5] = 1100.0049  // B5: typed in; the loop would give 1072.83
 
@@ -65,8 +65,9 @@ space inside a number, as in `42 000`, or a no-break space beside it, makes it t
 
 **Export dates as plain numbers.** A date such as `15/03/1999` is text, so it comes after
 `06/04/2006`, and `MIN` leaves it out. The program begins with a warning for each cell that shows text
-with a digit, if it's a side of `<`, `<=`, `>` or `>=`, or an argument of `SUM`, `AVERAGE`, `MIN` or
-`MAX`. There's none for a date that's quoted in the formula, or that `IF` or a lookup passes on inside it.
+with a digit, typed or worked out, if it's a side of `<`, `<=`, `>` or `>=`, or an argument of `SUM`,
+`AVERAGE`, `MIN` or `MAX`, alone or in a range. There's none for a date that's quoted in the formula,
+or that `IF` or a lookup passes on inside it.
 
 This is still fixed point. Each operation is rounded once, with a half going away from zero, so
 `1/3*3` is 0.999999999999999999, just under 1, and `ROUNDDOWN(1/3*3,0)` is 0.
@@ -145,7 +146,8 @@ These aren't listed at the start or the end of a loop. For a loop that goes acro
 - A change to a starting value or a total, or an edit that looks like one: a formula that reads both
   ends of the loop, or a blank or a stray number in a row that begins with a label such as "Total".
 - Any edit in a last row that begins with text, if the row above doesn't, and no copied formula carries
-  on down into it. That's taken for a row of results, such as `Pension,=C5/20`.
+  on down into it. That's taken for a row of results, such as `Pension,=C5/20`. Here a row begins at its
+  first filled cell, so an empty margin makes no difference.
 - A run of edits that's as long as the copies that remain.
 - Two or more cleared cells together. Likewise two or more texts, unless the column beside them is
   filled that far with one formula. After a single cleared cell, or a number with a blank input, any
@@ -172,15 +174,31 @@ These split a loop in two, and aren't listed.
 - A formula that's dragged across more cells than the loop has copies. It gets a loop of its own.
 - So many edits that the copies are scattered among them. A single copy makes no loop.
 
-A block of one formula goes across if it's wider than it's tall, and otherwise down, whichever way its
-values run. Its other blocks are measured with it. **If it goes across, an edit to a whole row of it
-isn't listed,** and a value that runs down isn't called running. All of this also holds with rows
-and columns swapped.
-- Rows that are typed over inside a block count towards its height, but its first and last rows don't
-  once they're edited. Rows that are cleared or have another formula count only if its values run down
-  and not across. Edits in every other row don't, if the rows are labeled.
+A block of one formula goes across, with a loop for each row, if it's wider than it's tall. Otherwise
+it goes down, with a loop for each column. Its shape chooses, whichever way its values run, and the
+formula's other blocks are measured with it. **If it goes across, an edit to a whole row of it isn't
+listed,** and a value that runs down isn't called running. That, and these two rules, also hold with
+rows and columns swapped.
+- Rows of typed numbers or text inside a block count towards its height, but its first and last rows
+  don't once they're edited. Rows that are cleared or have another formula count only if its values run
+  down and not across. None count if they alternate with three or more rows of copies, no two together,
+  and any of those rows begins with text.
 - A block of three or more rows also goes down if it's straight above or below a taller one that goes
   down, in just the same columns. If it's left going across, no comment says that the formula changes.
+
+If one neighbor would send a block down and another would send it across, it goes down.
+
+**Rows of inputs between rows that share a formula can turn a table of only a few years sideways, and
+so hide a real edit.** They look just like rows that were typed over. Here are two members' pay and pots
+over four years:
+
+    Ann pay,100,110,120,130
+    Ann pot,1000,=B2+C1,=C2+D1,999
+    Bob pay,200,210,220,230
+    Bob pot,2000,=B4+C3,=C4+D3,=D4+E3
+
+The pots run across, but the loops go down. Bob's pay in C3 and D3 is listed as edited, and the 999
+that was typed over Ann's last pot isn't. Every value is still right.
 
 The guess can also err the other way, and list these though nobody edited them.
 - Data, or a typed total with no label. That includes inputs between rows that share a formula.
