@@ -8,6 +8,24 @@ fn with_tool(scene: fn()) {
   scenarios.run(main, autostart: false, files: [("savings.csv", savings)], scene)
 }
 
+// These three start a machine of their own, so they aren't called inside `with_tool`.
+fn expect_output(command: Str, input: Str, stdout: Str) {
+  with_tool(() => {
+    expect run_command(command, input: input) == CommandResult { stdout }
+  })
+}
+
+fn expect_translation(typed: Str, listing: Str) { expect_output("translate -", typed, listing) }
+
+// The sheet and its program both have to give these values.
+fn expect_values(typed: Str, shown: Str) {
+  with_tool(() => {
+    expect run_command("values -", input: typed) == CommandResult { stdout: shown }
+    listing = run_command("translate -", input: typed).stdout
+    expect run_command("run -", input: listing) == CommandResult { stdout: shown }
+  })
+}
+
 test "values calculates a file or standard input" with scenarios {
   with_tool(() => {
     expect run_command("values savings.csv") == CommandResult { stdout: savings_values }
@@ -46,44 +64,36 @@ test "a translated sheet runs to the same values" with scenarios {
   })
 }
 
-fn expect_values(typed: Str, shown: Str) {
-  expect run_command("values -", input: typed) == CommandResult { stdout: shown }
-  listing = run_command("translate -", input: typed).stdout
-  expect run_command("run -", input: listing) == CommandResult { stdout: shown }
-}
-
 test "pensions come out right to the penny" with scenarios {
-  with_tool(() => {
-    expect_values(
-      """
-        Pension,"=ROUND(1/60*30000*20,2)"
-        Monthly,=5%/12
-        Pot,"=ROUND(100000*(1+B2)^480,2)"
-        Death rate,0.0004567,=B4*250000
-        """,
-      "Pension,10000\nMonthly,0.004166666666666667\nPot,735841.73\nDeath rate,0.0004567,114.175\n",
-    )
-  })
+  expect_values(
+    """
+      Pension,"=ROUND(1/60*30000*20,2)"
+      Monthly,=5%/12
+      Pot,"=ROUND(100000*(1+B2)^480,2)"
+      Death rate,0.0004567,=B4*250000
+      """,
+    "Pension,10000\nMonthly,0.004166666666666667\nPot,735841.73\nDeath rate,0.0004567,114.175\n",
+  )
 }
 
 test "numbers have eighteen places, and are below ten trillion" with scenarios {
   largest = "9999999999999.999999999999999999"
-  with_tool(() => {
-    expect_values(
-      `Thirds,=1/3*3,=-2/3,"=ROUND(2/3,17)","=ROUNDDOWN(2/3,10)"`,
-      "Thirds,0.999999999999999999,-0.666666666666666667,0.66666666666666667,0.6666666666\n",
-    )
-    expect_values(
-      "Smallest,1E-18,=B1/2,=-B1/2,=B1/3",
-      "Smallest,0.000000000000000001,0.000000000000000001,-0.000000000000000001,0\n",
-    )
-    expect_values(
-      `Largest,` + largest + `,=B1+1E-18,=-B1-1E-18,=B1*1,=B1/B1,"=ROUND(B1,2)","=AVERAGE(B1,B1)"`,
-      "Largest,{largest},#NUM!,#NUM!,{largest},1,#NUM!,{largest}\n",
-    )
+  expect_values(
+    `Thirds,=1/3*3,=-2/3,"=ROUND(2/3,17)","=ROUNDDOWN(2/3,10)"`,
+    "Thirds,0.999999999999999999,-0.666666666666666667,0.66666666666666667,0.6666666666\n",
+  )
+  expect_values(
+    "Smallest,1E-18,=B1/2,=-B1/2,=B1/3",
+    "Smallest,0.000000000000000001,0.000000000000000001,-0.000000000000000001,0\n",
+  )
+  expect_values(
+    `Largest,` + largest + `,=B1+1E-18,=-B1-1E-18,=B1*1,=B1/B1,"=ROUND(B1,2)","=AVERAGE(B1,B1)"`,
+    "Largest,{largest},#NUM!,#NUM!,{largest},1,#NUM!,{largest}\n",
+  )
 
-    misfit = each("0.0000000000000000001", "10000000000000")
-    reason = "{misfit} is too large, or has more than eighteen decimal places"
+  misfit = each("0.0000000000000000001", "10000000000000")
+  reason = "{misfit} is too large, or has more than eighteen decimal places"
+  with_tool(() => {
     expect run_command("values -", input: "Rate,{misfit}\n")
       == CommandResult { exit_code: 1, stderr: "unsheet: B1: {reason}\n" }
     expect run_command("run -", input: "B1 = {misfit}\n")
@@ -92,21 +102,19 @@ test "numbers have eighteen places, and are below ten trillion" with scenarios {
 }
 
 test "a power may have a fractional exponent" with scenarios {
-  with_tool(() => {
-    expect_values(
-      """
-        Rates,=1.05^(1/12)-1,=1.05^0.5,=1.05^-20.25,=8^(1/3)
-        Exact,=1.21^0.5,=4^-1.5,=1^0.3,=0^0.5
-        Edges,=(-8)^0.5,=0^-0.5,=1^36600.5,=10^13.5,=0.5^36599.5
-        """,
-      """
-        Rates,0.004074123783648302,1.024695076595959838,0.372320281100647754,1.999999999999999999
-        Exact,1.1,0.125,1,0
-        Edges,#NUM!,#DIV/0!,#NUM!,#NUM!,0
+  expect_values(
+    """
+      Rates,=1.05^(1/12)-1,=1.05^0.5,=1.05^-20.25,=8^(1/3)
+      Exact,=1.21^0.5,=4^-1.5,=1^0.3,=0^0.5
+      Edges,=(-8)^0.5,=0^-0.5,=1^36600.5,=10^13.5,=0.5^36599.5
+      """,
+    """
+      Rates,0.004074123783648302,1.024695076595959838,0.372320281100647754,1.999999999999999999
+      Exact,1.1,0.125,1,0
+      Edges,#NUM!,#DIV/0!,#NUM!,#NUM!,0
 
-        """,
-    )
-  })
+      """,
+  )
 }
 
 test "half a year's interest runs down a loop, and its comment shows every digit" with scenarios {
@@ -126,9 +134,7 @@ test "half a year's interest runs down a loop, and its comment shows every digit
     end
 
     """
-  with_tool(() => {
-    expect run_command("translate -", input: typed) == CommandResult { stdout: listing }
-  })
+  expect_translation(typed, listing)
 }
 
 fn separator_refusal(cell: Str) -> CommandResult {
@@ -147,12 +153,7 @@ test "an export with semicolons or tabs is refused at its first formula" with sc
 }
 
 test "a semicolon may be in a label, after an apostrophe or in a formula's text" with scenarios {
-  with_tool(() => {
-    expect_values(
-      `Paid; see note,'was;=B2*2,"=IF(1,""a;=b"",0)"`,
-      "Paid; see note,was;=B2*2,a;=b\n",
-    )
-  })
+  expect_values(`Paid; see note,'was;=B2*2,"=IF(1,""a;=b"",0)"`, "Paid; see note,was;=B2*2,a;=b\n")
 }
 
 test "a heading of two rows takes its name from the lower one" with scenarios {
@@ -188,7 +189,7 @@ test "a banded search takes the last band that the key has reached" with scenari
     Bad columns,#REF!,#VALUE!,#DIV/0!
 
     """
-  with_tool(() => expect_values(typed, shown))
+  expect_values(typed, shown)
 }
 
 test "INDEX and MATCH find a factor by its row and its column" with scenarios {
@@ -211,7 +212,7 @@ test "INDEX and MATCH find a factor by its row and its column" with scenarios {
     Edges,21.7,#REF!,#VALUE!,#VALUE!
 
     """
-  with_tool(() => expect_values(typed, shown))
+  expect_values(typed, shown)
 }
 
 test "a lookup in its own table is circular, even if it fetches another cell" with scenarios {
@@ -247,7 +248,7 @@ test "an exact search takes the first equal entry, and IFERROR catches a failure
     Caught,no rate,0.08,#N/A
 
     """
-  with_tool(() => expect_values(typed, shown))
+  expect_values(typed, shown)
 }
 
 test "a table that isn't a range is refused, even inside IFERROR" with scenarios {
@@ -300,9 +301,7 @@ test "copied lookups make a loop, which comes after all of its table" with scena
     end
 
     """
-  with_tool(() => {
-    expect run_command("translate -", input: typed) == CommandResult { stdout: listing }
-  })
+  expect_translation(typed, listing)
 }
 
 test "Index and Match still name their columns" with scenarios {
@@ -335,9 +334,7 @@ test "Index and Match still name their columns" with scenarios {
     end
 
     """
-  with_tool(() => {
-    expect run_command("translate -", input: typed) == CommandResult { stdout: listing }
-  })
+  expect_translation(typed, listing)
 }
 
 test "a forgotten $ has a warning, and so does the error that it leads to" with scenarios {
@@ -367,9 +364,7 @@ test "a forgotten $ has a warning, and so does the error that it leads to" with 
     end
 
     """
-  with_tool(() => {
-    expect run_command("translate -", input: typed) == CommandResult { stdout: listing }
-  })
+  expect_translation(typed, listing)
 }
 
 test "--places rounds each number, and leaves text and errors as they are" with scenarios {
@@ -388,9 +383,7 @@ test "--places rounds each number, and leaves text and errors as they are" with 
     Others,2.675,#DIV/0!,10000000000000
 
     """
-  with_tool(() => {
-    expect run_command("values --places 2 -", input: typed) == CommandResult { stdout: shown }
-  })
+  expect_output("values --places 2 -", typed, shown)
 }
 
 test "--places goes from whole pounds to every digit" with scenarios {
@@ -398,10 +391,7 @@ test "--places goes from whole pounds to every digit" with scenarios {
     (0, "=1/2,=-1/2,=0.49*1,=-0.49*1,=2.445*1,=199/2,1200\n", "1,-1,0,0,2,100,1200\n"),
     (18, "Thirds,=2/3,=1/3*3,=1/4\n", "Thirds,0.666666666666666667,0.999999999999999999,0.25\n"),
   )
-  with_tool(() => {
-    expect run_command("values --places {places} -", input: typed)
-      == CommandResult { stdout: shown }
-  })
+  expect_output("values --places {places} -", typed, shown)
 }
 
 test "run rounds what it prints, and not what it carries forward" with scenarios {
@@ -413,16 +403,11 @@ test "run rounds what it prints, and not what it carries forward" with scenarios
       pot[row] = pot[row - 1] * 1.05
     end
     """
-  with_tool(() => {
-    expect run_command("run --places 2 -", input: listing)
-      == CommandResult { stdout: "Pot\n1000\n1050\n1102.5\n1157.63\n1215.51\n" }
-  })
+  expect_output("run --places 2 -", listing, "Pot\n1000\n1050\n1102.5\n1157.63\n1215.51\n")
 }
 
 test "--places may follow the file" with scenarios {
-  with_tool(() => {
-    expect run_command("values - --places=3", input: "=2/3") == CommandResult { stdout: "0.667\n" }
-  })
+  expect_output("values - --places=3", "=2/3", "0.667\n")
 }
 
 test "--places takes a whole number from 0 to 18, after the command" with scenarios {
@@ -470,9 +455,7 @@ test "translate shortens the figures in its comments" with scenarios {
     end
 
     """
-  with_tool(() => {
-    expect run_command("translate --places 2 -", input: typed) == CommandResult { stdout: listing }
-  })
+  expect_output("translate --places 2 -", typed, listing)
 }
 
 test "figures that only look alike when shortened aren't called the same" with scenarios {
@@ -503,9 +486,7 @@ test "figures that only look alike when shortened aren't called the same" with s
     end
 
     """
-  with_tool(() => {
-    expect run_command("translate --places 2 -", input: typed) == CommandResult { stdout: listing }
-  })
+  expect_output("translate --places 2 -", typed, listing)
 }
 
 test "a shortened program keeps its numbers in full, and so gives the sheet's values"
@@ -539,12 +520,6 @@ test "--places 18 changes nothing" with scenarios {
     (command, input) = each(("translate", typed), ("values", typed), ("run", listing[..]))
     expect run_command("{command} --places 18 -", input: input)
       == run_command("{command} -", input: input)
-  })
-}
-
-fn expect_translation(typed: Str, listing: Str) {
-  with_tool(() => {
-    expect run_command("translate -", input: typed) == CommandResult { stdout: listing }
   })
 }
 
