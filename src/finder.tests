@@ -180,6 +180,14 @@ test "inputs, subtotals and spacers between loops that go across don't turn them
   expect found_in_rows("1ppp 1ppp ____ 1ppp", "") == "C2:E2 C3:E3 C5:E5"
 }
 
+// README.md gives this limit. The 999 is the only edit.
+test "rows of inputs can turn a table of a few years, and hide its edit" {
+  ann = "Ann pay,100,110,120,130\nAnn pot,1000,=B2+C1,=C2+D1,999"
+  bob = "Bob pay,200,210,220,230\nBob pot,2000,=B4+C3,=C4+D3,=D4+E3"
+  expect found(ann) == "C2:E2!E2"
+  expect found("{ann}\n{bob}") == "C2:C4!C3 D2:D4!D3"
+}
+
 // The regions of a plan that go across.
 fn found_across(plan: Str) -> Text {
   found_in_rows(plan).words().filter(word => word.cut(':').1?.get(0) != word.get(0)).join(" ")
@@ -219,6 +227,10 @@ test "a row holds results only if no formula carries on into it, even past an ed
 
 test "a row doesn't hold results if the loop's last row begins with text too" {
   expect found("Ann,1,=B1*2\nBob,1,=B2*2\nCy,1,9999") == "C1:C3!C3"
+}
+
+test "text that's typed over a loop's end isn't taken for its own row's label" {
+  expect found(",100\n,Retired\n,=B2*2\n,=B3*2") == "B2:B4!B2"
 }
 
 test "a result under a loop that goes up doesn't make an edit of its starting value" {

@@ -144,3 +144,37 @@ test "a labeled row's edits are listed if a copied formula carries on into it" w
     """
   expect_translation(typed, listing)
 }
+
+test "a blank in a labeled row isn't listed, though a formula carries on into it" with scenarios {
+  typed = """
+    Year,Age,Pot
+    2027,60,1000
+    2028,=B2+1,=C2*1.1
+    2029,=B3+1,=C3*1.1
+    2030,=B4+1,=C4*1.1
+    Retires,=B5+1,
+    """
+  listing = """
+    // 7 formulas, 2 copied regions, 0 exceptions
+
+    column age @ B
+    column pot @ C
+
+    data A1:C1 = "Year", "Age", "Pot"
+    A6 = "Retires"
+
+    data A2:A5 = 2027, 2028, 2029, 2030
+    age[2] = 60
+    pot[2] = 1000
+
+    loop pot: row 3 to 5
+      pot[row] = pot[row - 1] * 1.1  // running value
+    end
+
+    loop age: row 3 to 6
+      age[row] = age[row - 1] + 1  // running value
+    end
+
+    """
+  expect_translation(typed, listing)
+}

@@ -2,6 +2,137 @@
 import server/scenarios { run_command }
 import ../main { expect_translation, with_tool }
 
+test "a reserve runs backward along its row, with an edit on the way" with scenarios {
+  typed = """
+    Rate,25%
+
+    Due,100,100,100,100,100
+    Reserve,=(B3+C4)/(1+$B$1),=(C3+D4)/(1+$B$1),250,=(E3+F4)/(1+$B$1),=(F3+G4)/(1+$B$1),0
+    """
+  listing = """
+    // 4 formulas, 1 copied region, 1 exception
+
+    row due @ 3
+    row reserve @ 4
+
+    A1 = "Rate"
+    data A3:A4 = "Due", "Reserve"
+
+    rate @ B1 = 0.25
+    data due[B]:due[F] = 100, 100, 100, 100, 100
+    reserve[G] = 0
+
+    loop reserve: col F to B
+      reserve[col] = (due[col] + reserve[col + 1]) / (1 + rate)  // running value
+        except reserve[D] = 250  // D4: typed in; the loop would give 195.2
+    end
+
+    """
+  expect_translation(typed, listing)
+}
+
+test "columns that feed each other share a loop, and a cleared cell is listed" with scenarios {
+  typed = """
+    Opening,Paid,End
+    0,100,=A2+B2
+    =C2,100,=A3+B3
+    =C3,100,
+    =C4,100,=A5+B5
+    =C5,100,=A6+B6
+    """
+  listing = """
+    // 8 formulas, 2 copied regions, 1 exception
+
+    column opening @ A
+    column paid @ B
+    column end_2 @ C
+
+    data A1:C1 = "Opening", "Paid", "End"
+
+    opening[2] = 0
+    data paid[2]:paid[6] = 100, 100, 100, 100, 100
+
+    loop opening_and_end_2: row 2 to 6
+      opening[row] = end_2[row - 1] for 3 to 6
+      end_2[row] = opening[row] + paid[row]  // running value
+        except end_2[4] = blank  // C4: left blank; the loop would give 300
+    end
+
+    """
+  expect_translation(typed, listing)
+}
+
+test "a loop pauses for a bonus that both needs it and feeds it" with scenarios {
+  typed = """
+    Pot,,Bonus
+    100,,=A4/10
+    =A2+100
+    =A3+100
+    =A4+100+C2
+    =A5+100
+    =A6+100
+    """
+  listing = """
+    // 6 formulas, 1 copied region, 1 exception
+
+    column pot @ A
+
+    A1 = "Pot"
+    C1 = "Bonus"
+
+    pot[2] = 100
+
+    loop pot: row 3 to 4
+      pot[row] = pot[row - 1] + 100  // running value
+    end
+
+    bonus @ C2 = pot[4] / 10
+
+    loop pot: row 5 to 7
+      pot[row] = pot[row - 1] + 100  // running value
+        except pot[5] = pot[4] + 100 + bonus  // A5: another formula, giving 430; the loop would give 400
+    end
+
+    """
+  expect_translation(typed, listing)
+}
+
+test "a formula that's mostly copied down may also have a loop across" with scenarios {
+  typed = """
+    Fee,50
+
+    Year,Charge
+    2027,=$B$1
+    2028,=$B$1
+    2029,=$B$1
+
+    Transfers,,=$B$1,=$B$1
+    """
+  listing = """
+    // 5 formulas, 2 copied regions, 0 exceptions
+
+    column charge @ B
+    row transfers @ 8
+
+    A1 = "Fee"
+    data A3:B3 = "Year", "Charge"
+    A8 = "Transfers"
+
+    fee @ B1 = 50
+    data A4:A6 = 2027, 2028, 2029
+
+    loop charge: row 4 to 6
+      charge[row] = fee
+    end
+
+    loop transfers: col C to D
+      transfers[col] = fee
+    end
+
+    """
+  expect_translation(typed, listing)
+}
+
 test "a year that's typed over across a block is listed in each column" with scenarios {
   typed = """
     Year,Ann,Bob,Cy

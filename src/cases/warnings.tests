@@ -62,3 +62,38 @@ test "dates that are compared have warnings, and other dates have none" with sce
     """
   expect_translation(typed, listing)
 }
+
+test "whether text has a warning depends on what it looks like and how it's used" with scenarios {
+  typed = """
+    In a range,=SUM(C1:D1),1,#NAME?
+    Alone,"=MAX(C2,D2)",1,#NAME?
+    Typed,=AND(C3:D3),1,CHF 42
+    Worked out,=OR(C4:D4),1,=D3
+    Least,=MIN(C5:D5),1,=D3
+    Unused,,,£500
+    """
+  listing = """
+    // 7 formulas, 0 copied regions, 0 exceptions
+
+    // Warning: D1 holds "#NAME?", which is text and not a number
+    // Warning: D3 holds "CHF 42", which is text and not a number
+    // Warning: D5 holds "CHF 42", which is text and not a number
+    // Warning: D6 holds "£500", which is text and not a number
+
+    data A1:A6 = "In a range", "Alone", "Typed", "Worked out", "Least", "Unused"
+    data D1:D3 = "#NAME?", "#NAME?", "CHF 42"
+    D6 = "£500"
+
+    data C1:C5 = 1, 1, 1, 1, 1
+
+    in_a_range @ B1 = sum(C1:D1)
+    alone @ B2 = max(C2, D2)
+    typed @ B3 = and(C3:D3)
+    D4 = D3
+    worked_out @ B4 = or(C4:D4)
+    D5 = D3
+    least @ B5 = min(C5:D5)
+
+    """
+  expect_translation(typed, listing)
+}
