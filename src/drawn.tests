@@ -1,7 +1,7 @@
 // Compares the program with the model, on sheets of drawn formulas.
 import big { Integer }
-import csv
 import random { Rng }
+import ./csv_text { as_csv }
 import ./grid { Address }
 import ./model { Cells, Mark, Shown, Spot, Term, one }
 import ./program
@@ -205,20 +205,20 @@ fn typed(edit rng: Rng, term: Term, lowest: Int = 1) -> Text {
   }
 }
 
-fn as_csv(texts: [(Spot, Text)]) -> Text {
-  var rows = List<List<Text>>(), text = ""
+// The CSV that has each text at its spot.
+fn laid_out(texts: [(Spot, Text)]) -> Text {
+  var rows = List<List<Text>>()
   for (spot, field) in texts {
     rows.grow_to(spot.row, [])
     rows[spot.row - 1].grow_to(spot.column, "")
     rows[spot.row - 1][spot.column - 1] = field
   }
 
-  for row in rows { csv.add_exact_row(edit text, row, ',', line_ending: :lf) }
-  text
+  as_csv(rows, :lf)
 }
 
 pub fn typed_sheet(edit rng: Rng, cells: Cells) -> Text {
-  as_csv(
+  laid_out(
     cells.map(
       (spot, term) => (
         spot,
@@ -263,7 +263,7 @@ fn draw_sheet(edit rng: Rng) -> Cells {
 
 fn expect_model_values(edit rng: Rng, cells: Cells) {
   answers = model.calculate(cells) else panic("a drawn sheet has no cycle")
-  expected = as_csv(answers.map((spot, shown) => (spot, shown.printed())))
+  expected = laid_out(answers.map((spot, shown) => (spot, shown.printed())))
 
   source = Sheet.parse(typed_sheet(edit rng, cells))
   expect sheet.to_csv(source.values) == expected
@@ -271,7 +271,7 @@ fn expect_model_values(edit rng: Rng, cells: Cells) {
 
   for places in 0..=18 {
     expect sheet.to_csv(source.values, places)
-      == as_csv(answers.map((spot, shown) => (spot, shown.shortened(places).printed())))
+      == laid_out(answers.map((spot, shown) => (spot, shown.shortened(places).printed())))
   }
 
   shortened = translate.translate(source, rng.below(18))

@@ -1,5 +1,5 @@
-import csv
 import random { Rng }
+import ./csv_text { as_csv }
 import ./grid { Address }
 
 fn calculated(text: Str) -> Text {
@@ -78,8 +78,7 @@ test "with commas, only = straight after a bare semicolon or tab is refused" (se
   if rng.below(2) == 0 { cells = cells + bare }
   rows = List.filled_by(rng.between(1, 4), _ => draw_row(edit rng, cells))
 
-  var text = ""
-  for row in rows { csv.add_exact_row(edit text, row, ',', line_ending: :lf) }
+  text = as_csv(rows, :lf)
   if rows.find_where(row => row.any(typed => bare.has(typed))) is some(row_index) {
     column_index = rows[row_index].find_where(typed => bare.has(typed)) else panic("found")
     expect calculated(text) == refusal_at(row_index, column_index)

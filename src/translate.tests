@@ -1,5 +1,6 @@
 import csv
 import random
+import ./csv_text { as_csv }
 import ./grid
 
 // B2 and B4 are odd, though the pattern would give them the same values.
@@ -147,28 +148,24 @@ fn fill(edit rng: random.Rng, edit rows: List<List<Text>>) {
     "={shapes[rng.below(shapes.size)]}"
   }
 
-  marks = List.filled_by(4, _ => Mark { offset: rng.below(5) - 2, is_fixed: rng.below(5) == 0 })
+  coordinates =
+    List.filled_by(4, _ => Coordinate { offset: rng.below(5) - 2, is_fixed: rng.below(5) == 0 })
 
   for row in top..min(top + height, side) {
     for column in left..min(left + width, side) {
-      x = marks[0].typed(:across, left, column) + marks[1].typed(:down, top, row)
-      y = marks[2].typed(:across, left, column) + marks[3].typed(:down, top, row)
+      x = coordinates[0].typed(:across, left, column) + coordinates[1].typed(:down, top, row)
+      y = coordinates[2].typed(:across, left, column) + coordinates[3].typed(:down, top, row)
       rows[row][column] = shape.replace("x", x).replace("y", y)
     }
   }
 }
 
-data Mark { offset: Int, is_fixed: Bool }
+// The row or the column of a reference, by how far it is from the first cell of its fill.
+data Coordinate { offset: Int, is_fixed: Bool }
 
-fn Mark.typed(self, axis: grid.Axis, start: Int, here: Int) -> Text {
+fn Coordinate.typed(self, axis: grid.Axis, start: Int, here: Int) -> Text {
   position = max(1, (if @is_fixed { start } else { here }) + @offset + 1)
   "{if @is_fixed { "$" } else { "" }}{axis.position_text(position)}"
-}
-
-fn as_csv(rows: [List<Text>]) -> Text {
-  var text = ""
-  for row in rows { csv.add_exact_row(edit text, row, ',') }
-  text
 }
 
 test "any sheet of overlapping fills is translated" (seed: u64) {
@@ -210,20 +207,15 @@ const pension: [u8] = embed "../examples/pension.csv"
 
 type CopiedRow = Int where 8 <= it <= 46
 type CopiedColumn = Int where 1 <= it <= 6
-type Edit = typed_over | adjusted
 
 test "hand edits to the example are all listed, and nothing else is" (
-  edits: [(CopiedRow, CopiedColumn, Edit); 2],
+  edits: [(CopiedRow, CopiedColumn, Bool); 2],
 ) {
   var reader = csv.reader_with_blank_lines(pension.utf8() else panic("it's ASCII"), ',')
   var rows = reader.read_all(), expected = Set<Text>()
   expected.extend(["B19", "D25", "F33"])
-  for (row, column, change) in edits {
-    if change is :typed_over {
-      rows[row - 1][column - 1] = "7"
-    } else {
-      rows[row - 1][column - 1] += "+0"
-    }
+  for (row, column, is_typed_over) in edits {
+    if is_typed_over { rows[row - 1][column - 1] = "7" } else { rows[row - 1][column - 1] += "+0" }
 
     _ = expected.add("{Address { row, column }}")
   }
