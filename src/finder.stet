@@ -214,11 +214,8 @@ fn Finder.edits_beyond(self, core: Strip, pattern: Formula, step: Int) -> Int {
 
 // Text past the edge is usually a heading or "Total", unless the fill beside it goes that far.
 fn Finder.may_be_edit(self, cell: Address, edge: Address, axis: Axis) -> Bool {
-  match @source.kind(cell) {
-    :blank => false
-    :constant | :formula => true
-    :label => @is_filled_beside(cell, edge, axis)
-  }
+  kind = @source.kind(cell)
+  kind.is_figure() or (kind is :label and @is_filled_beside(cell, edge, axis))
 }
 
 fn Finder.is_filled_beside(self, cell: Address, edge: Address, axis: Axis) -> Bool {
@@ -279,7 +276,7 @@ fn Finder.looks_edited(self, cell: Address, edge: Address, core: Strip, pattern:
 fn Finder.cuts_off_start(self, cell: Address, edge: Address, pattern: Formula) -> Bool {
   pattern.references().any(reference => {
     start = reference.resolve(cell) else return false
-    reference.resolve(edge) == cell and @source.kind(start) is :constant | :formula
+    reference.resolve(edge) == cell and @source.kind(start).is_figure()
   })
 }
 
@@ -403,7 +400,7 @@ fn Finder.finds_input(self, reference: Reference, cell: Address, core: Strip) ->
   if @source.is_divider(target, core.axis) { return false }
 
   kind = @source.kind(target)
-  if kind is :constant | :formula {
+  if kind.is_figure() {
     return not (is_farther_out(target, cell, core) and @is_total(target, core))
   }
 

@@ -46,6 +46,8 @@ pub table Function | word: Str   | fewest: Int | most: Int? | table_at: Size? {
   lookup_across    | "hlookup"   | 3           | 4          | 1
 }
 
+pub fn Function.is_lookup(self) -> Bool { @table_at is not none }
+
 pub type Formula =
   | literal(Value)
   | cell(Reference)
@@ -80,6 +82,11 @@ pub fn Index.resolve(self, home: Position) -> Position? {
 // The cell that this names from `home`, or none if that's off the sheet.
 pub fn Reference.resolve(self, home: Address) -> Address? {
   Address { row: try @row.resolve(home.row), column: try @column.resolve(home.column) }
+}
+
+// This is for a sheet's formula in its own cell, or a region's pattern anywhere along its strip.
+pub fn Reference.resolve_on_sheet(self, home: Address) -> Address {
+  @resolve(home) else panic("a sheet's formulas and a region's pattern stay on the sheet")
 }
 
 pub fn Reference.index(self, axis: Axis) -> Index {
@@ -123,9 +130,7 @@ pub fn Formula.calls(self) -> List<Call> {
   }
 }
 
-pub fn Formula.lookups(self) -> List<Call> {
-  @calls().filter(call => call.function.table_at is not none)
-}
+pub fn Formula.lookups(self) -> List<Call> { @calls().filter(call => call.function.is_lookup()) }
 
 pub fn Call.table_corners(self) -> [Reference; 2] {
   at = @function.table_at else panic("only a lookup has a table")

@@ -35,10 +35,7 @@ pub fn Names.new(source: Sheet, regions: [Region]) -> Names {
 pub fn swept(reference: Reference, strip: Strip) -> Strip? {
   if reference.index(strip.axis) is :fixed(_) { return none }
 
-  ends = [strip.start(), strip.end()].map(cell => {
-    reference.resolve(cell) else panic("a region's pattern stays on the sheet")
-  })
-
+  ends = [strip.start(), strip.end()].map(cell => reference.resolve_on_sheet(cell))
   Strip.spanning(strip.axis, ends)
 }
 
@@ -136,7 +133,7 @@ fn labels_outside_tables(source: Sheet, axis: Axis) -> List<Address> {
   var labels = List<Address>()
   var table_by_line = Map<Position, Address>()  // A table is known by its first heading.
   for row in cells.chunks_by(cell => cell.position(axis)) {
-    figures = row.filter(cell => source.kind(cell) is not :label)
+    figures = row.filter(cell => source.kind(cell).is_figure())
     tables = Set.of(figures.filter_map(cell => table_by_line.get(cell.line(axis))))
     var first_heading = row[0]
     for cell in row.filter(each => source.kind(each) is :label) {
@@ -180,9 +177,7 @@ fn Names.name_lone_cells(edit self, source: Sheet) {
 
 // A label over several figures names them all, and not just the first.
 fn name_from_above(source: Sheet, cell: Address) -> Text? {
-  if cell.moved(:down, 1) is some(below) and source.kind(below) is :constant | :formula {
-    return none
-  }
+  if cell.moved(:down, 1) is some(below) and source.kind(below).is_figure() { return none }
 
   name_from(source, try cell.moved(:down, -1))
 }

@@ -47,7 +47,8 @@ fn Printer.call(self, call: Call) -> Text {
 // The cell may also be in a series that crosses the table's edge.
 fn Printer.fixed_corner(self, corner: Reference, call: Call) -> Text {
   edge = tables.edge_at(corner, call, @cells()) else panic("a fixed corner stays in its line")
-  "{@names.of_strip(edge)}[{edge.axis.position_text(@locate(corner).position(edge.axis))}]"
+  position = corner.resolve_on_sheet(@first_cell()).position(edge.axis)
+  "{@names.of_strip(edge)}[{edge.axis.position_text(position)}]"
 }
 
 fn Printer.operand(self, written: Formula, lowest_precedence: Int) -> Text {
@@ -61,11 +62,11 @@ fn Printer.operand(self, written: Formula, lowest_precedence: Int) -> Text {
 
 fn Printer.own_name(self, reference: Reference) -> Text? {
   if not @may_name_cells or @moving(reference) is not none { return none }
-  @names.of_lone_cell(@locate(reference))
+  @names.of_lone_cell(reference.resolve_on_sheet(@first_cell()))
 }
 
 fn Printer.place(self, reference: Reference) -> Text {
-  @moving(reference) else @names.place(@locate(reference))
+  @moving(reference) else @names.place(reference.resolve_on_sheet(@first_cell()))
 }
 
 // As in salary[row - 1], or none if the reference always names the same cell.
@@ -84,7 +85,5 @@ fn Printer.cells(self) -> Strip {
   }
 }
 
-fn Printer.locate(self, reference: Reference) -> Address {
-  reference.resolve(@cells().start())
-    else panic("a sheet's formulas and a region's pattern stay on the sheet")
-}
+// A reference that doesn't move names the same cell from here as from any other turn of its loop.
+fn Printer.first_cell(self) -> Address { @cells().start() }

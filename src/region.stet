@@ -38,3 +38,8 @@ pub fn Region.over(source: Sheet, strip: Strip, pattern: Formula) -> Region {
 pub fn Region.is_exception(self, cell: Address) -> Bool {
   cell.line(@strip.axis) == @strip.line and @exceptions.has(cell.position(@strip.axis))
 }
+
+// Every cell that's in one of the regions, whether it's a copy or an exception.
+pub fn covered_cells(regions: [Region]) -> Set<Address> {
+  Set.of(regions.flat_map(found => found.strip.cells()))
+}

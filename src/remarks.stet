@@ -58,7 +58,7 @@ fn has_sliding_table(found: Region) -> Bool {
 // A lookup or IFERROR often mentions a fault without passing it on, so there it has to be traced.
 fn begins_fault(source: Sheet, cell: Address) -> Bool {
   written = source.at(cell)
-  if written.calls().any(call => call.function.table_at is not none or call.function is :if_error) {
+  if written.calls().any(call => call.function.is_lookup() or call.function is :if_error) {
     return evaluate.makes_fault(written, cell, source.values)
   }
 
@@ -90,7 +90,7 @@ fn amounts_as_text(source: Sheet) -> Set<Address> {
 // Where a call would pass over an amount that's text. The rest of a table may hold keys like M001.
 fn ranges_of_amounts(source: Sheet, call: Call, home: Address) -> List<Area> {
   if evaluate.banded_line(call, home, source.values) is some(line) { return [line.area()] }
-  if call.function.table_at is not none { return [] }
+  if call.function.is_lookup() { return [] }
 
   areas = call.arguments.flat_map(argument => if argument is :range(_, _) {
     argument.areas(home)

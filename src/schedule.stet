@@ -37,7 +37,7 @@ pub fn order(source: Sheet, regions: [Region]) -> List<Step> {
 fn all_pieces(source: Sheet, regions: [Region]) -> List<Piece> {
   var pieces =
     List.filled_by(regions.size, index => Piece { region: index, strip: regions[index].strip })
-  covered = Set.of(regions.flat_map(found => found.strip.cells()))
+  covered = region.covered_cells(regions)
   for cell, written in source.cells {
     if written is not :literal(_) and not covered.has(cell) {
       pieces.push(Piece { region: none, strip: Strip.single(:down, cell) })

@@ -21,6 +21,9 @@ pub type Sheet {
 
 pub type Kind = blank | label | constant | formula
 
+// A formula counts whatever it shows, and so does a typed error.
+pub fn Kind.is_figure(self) -> Bool { self is :constant | :formula }
+
 pub fn Sheet.parse(text: Str) -> Sheet {
   cells = parse_cells(text)
   var values = Values()

@@ -28,8 +28,10 @@ fn edges_in(written: Formula, home: Strip) -> List<(Area, Strip)> {
 
 // All that a lookup's table covers, as its formula is copied along `home`.
 fn extent(call: Call, home: Strip) -> Area {
-  cells = call.table_corners()
-    .flat_map(corner => [locate(corner, home.start()), locate(corner, home.end())])
+  cells = call.table_corners().flat_map(corner => [
+    corner.resolve_on_sheet(home.start()),
+    corner.resolve_on_sheet(home.end()),
+  ])
   Area.around(cells)
 }
 
@@ -42,13 +44,9 @@ pub fn edge_at(corner: Reference, call: Call, home: Strip) -> Strip? {
     :down
   }
 
-  line = locate(corner, home.start()).line(axis)
-  if locate(corner, home.end()).line(axis) != line { return none }
+  line = corner.resolve_on_sheet(home.start()).line(axis)
+  if corner.resolve_on_sheet(home.end()).line(axis) != line { return none }
   Strip { ..area.first_line(axis), line }
-}
-
-fn locate(corner: Reference, home: Address) -> Address {
-  corner.resolve(home) else panic("a sheet's formulas and a region's pattern stay on the sheet")
 }
 
 // A range may take in its headings, and then its entries begin with its first figure. If it has
@@ -57,7 +55,7 @@ fn first_entry(source: Sheet, area: Area, edge: Strip) -> Int {
   (axis, start) = (edge.axis, edge.start())
   if is_under_heading(source, start, axis) { return edge.first }
 
-  figures = area.filled(source.cells).filter(cell => source.kind(cell) is not :label)
+  figures = area.filled(source.cells).filter(cell => source.kind(cell).is_figure())
   if figures.map(cell => cell.position(axis)).min() is some(first) { return first }
   if source.is_divider(start, axis) { edge.first + 1 } else { edge.first }
 }
@@ -70,7 +68,7 @@ fn is_under_heading(source: Sheet, cell: Address, axis: Axis) -> Bool {
 
   tops_figure = source.is_divider(cell, axis)
     and cell.moved(axis, 1) is some(below)
-    and source.kind(below) is :constant | :formula
+    and source.kind(below).is_figure()
   not tops_figure and not has_label_beside(source, cell, axis)
 }
 

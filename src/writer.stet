@@ -73,7 +73,7 @@ fn Writer.contents(self, cell: Address) -> Text {
 
 // The cells of this kind that are outside the regions. Neighbors share a statement.
 fn Writer.constants(self, kind: Kind) -> Text {
-  covered = Set.of(@regions.flat_map(found => found.strip.cells()))
+  covered = region.covered_cells(@regions)
   cells = @source.cells.keys().filter(cell => @source.kind(cell) == kind and not covered.has(cell))
   var unlisted = Set.of(cells.filter(cell => @names.of_lone_cell(cell) is none)), text = ""
   for cell in cells {
