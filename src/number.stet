@@ -135,7 +135,8 @@ pub fn subtract(a: Number, b: Number) -> Number? {
 pub fn negate(number: Number) -> Number { Number { units: -number.units } }
 
 pub fn multiply(a: Number, b: Number) -> Number? {
-  // The answer is within half a unit of the true product.
+  // The answer is within half a unit of the true product. The next claim implies that, but only if
+  // `is_nearest` is right. Most claims here rest on that definition, so this one does without it.
   claim if result is some(product) {
     -unit() <= 2 * (product.units * unit() - a.units * b.units) <= unit()
   } else {
