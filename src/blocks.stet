@@ -1,8 +1,14 @@
-// Chooses whether each formula's loops go down or across, from the shapes that it fills.
+// Measures the blocks that each formula fills, and so chooses whether its loops go down or across.
+import ./formula { Formula }
 import ./grid { Address, Area, Axis, Position, Strip }
+import ./sheet { Sheet }
 
 // This many copies of another formula look like a change of rule, and fewer like hand edits.
 pub const rule_change_copies = 3
+
+// All the cells that hold one formula. `strips` are those through them, both down and across, as if
+// no other formula competed for any cell.
+pub data Copies { pattern: Formula, cells: List<Address>, strips: List<Strip> }
 
 // A formula's cells go along `by_shape`, apart from those in a block that a neighbor has turned.
 pub type Direction { by_shape: Axis, turned: Set<Address> = Set() }
@@ -12,15 +18,16 @@ pub fn Direction.axes(self) -> List<Axis> {
 }
 
 // Whether a strip from one copy to another goes the way of the block at either end.
-pub fn Direction.allows(self, core: Strip) -> Bool {
-  [core.start(), core.end()].any(cell => @turned.has(cell) == (core.axis != @by_shape))
+pub fn Direction.allows(self, strip: Strip) -> Bool {
+  [strip.start(), strip.end()].any(cell => @turned.has(cell) == (strip.axis != @by_shape))
 }
 
 // Cells of one footprint that touch, and the rectangle around them.
 data Block { footprint: Int, cells: List<Address>, area: Area }
 
-// A footprint is all the cells that one formula seems to have been filled into.
-pub fn directions(footprints: [Set<Address>]) -> List<Direction> {
+// The direction of each of the formulas, in the same order.
+pub fn directions(source: Sheet, formulas: [Copies]) -> List<Direction> {
+  footprints = formulas.map(copies => footprint_of(source, copies))
   var chosen = footprints.map(cells => Direction { by_shape: main_axis(cells) })
   var blocks = List<Block>()
   for footprint, cells in footprints {
@@ -40,6 +47,46 @@ pub fn directions(footprints: [Set<Address>]) -> List<Direction> {
   }
 
   chosen
+}
+
+// A footprint is all the cells that one formula seems to have been filled into: its copies, and the
+// edits between them.
+fn footprint_of(source: Sheet, copies: Copies) -> Set<Address> {
+  var footprint = Set.of(copies.cells)
+  for strip in copies.strips {
+    footprint.extend(edits_inside(source, copies.pattern, strip))
+  }
+
+  footprint
+}
+
+// The strip may lie across the real loops. So another formula or a blank in it may be a subtotal or
+// a spacer, unless a value runs just this way. Labeled rows that alternate are inputs and results.
+fn edits_inside(source: Sheet, pattern: Formula, strip: Strip) -> List<Address> {
+  cells = strip.cells()
+  copies = cells.filter(cell => source.at(cell) == pattern)
+  if copies.size == cells.size { return [] }
+
+  gaps = List.filled_by(copies.size - 1, at => {
+    Strip.spanning(strip.axis, copies[at..at + 2]).inner_cells()
+  })
+
+  alternates = gaps.size > 1 and gaps.all(gap => not gap.is_empty())
+  if alternates and cells.any(cell => source.begins_with_text(cell, strip.axis)) { return [] }
+
+  runs_through = runs_along(source, pattern, copies, strip.axis)
+    and not runs_along(source, pattern, copies, strip.axis.other())
+  gaps
+    .filter(gap => runs_through or gap.all(cell => source.kind(cell) is :constant | :label))
+    .flat_map(gap => gap)
+}
+
+// Whether one of the copies reads another in its own column, or going across, in its own row.
+fn runs_along(source: Sheet, pattern: Formula, copies: [Address], axis: Axis) -> Bool {
+  pattern.references().any(reference => copies.any(cell => {
+    target = reference.resolve(cell) else return false
+    target.line(axis) == cell.line(axis) and source.at(target) == pattern
+  }))
 }
 
 // The direction in which more of the cells are neighbors.

@@ -1,55 +1,44 @@
 // Guesses where formulas were copied. A poor guess makes a longer program, but never a wrong one,
 // since a Region keeps whatever doesn't match.
-import ./blocks { rule_change_copies }
+import ./blocks { Copies, Direction, rule_change_copies }
+import ./closing { ClosingRows }
+import ./fill { Fill }
 import ./formula { Formula, Reference }
 import ./grid { Address, Axis, Position, Strip }
 import ./region { Region }
 import ./sheet { Sheet }
+import ./splitter { Splitter }
 
 type Finder {
   source: read Sheet,
-  // The rows that a copied formula carries on down into, and likewise the columns.
-  carried_into: Set<(Axis, Position)> = Set(),
+  closing_rows: ClosingRows,
   taken: Set<Address> = Set(),
   regions: List<Region> = [],
 }
 
-// The copies of one formula that are in one column, or in one row.
-data Line { group: Int, axis: Axis, copies: List<Address> }
+// The copies that the formula at this index has in one column, or in one row.
+data Contender { index: Int, axis: Axis, cells: List<Address> }
 
 // The regions don't overlap, and come in reading order.
 pub fn find_regions(source: Sheet) -> List<Region> {
-  var copies = Map<Formula, List<Address>>()
-  for cell, written in source.cells {
-    if written is not :literal(_) { copies.get_or_insert(written, []).push(cell) }
-  }
-
-  var finder = Finder { source }
-  groups = copies.entry_list().sorted_by(entry => -entry.value.size)
-  directions = blocks.directions(groups.map(group => finder.survey(group.key, group.value)))
-  var lines = List<Line>()
-  for index, group in groups {
-    for axis in directions[index].axes() {
-      for _, in_line in group.value.group_by(cell => cell.line(axis)) {
-        if in_line.size >= 2 { lines.push(Line { group: index, axis, copies: in_line }) }
-      }
+  formulas = survey(source)
+  directions = blocks.directions(source, formulas)
+  closing_rows = ClosingRows.new(source, formulas.flat_map(copies => copies.strips))
+  var finder = Finder { source, closing_rows }
+  for contender in ranked_contenders(formulas, directions) {
+    pattern = formulas[contender.index].pattern
+    for strip in finder.free_strips(pattern, contender.cells, contender.axis) {
+      if directions[contender.index].allows(strip) { finder.add_region(pattern, strip) }
     }
   }
 
-  // The formula with the most copies in a line chooses first, so that a rare one is the exception,
-  // however common it is elsewhere.
-  lines.sort_by(line => -line.copies.size)
-  for line in lines {
-    pattern = groups[line.group].key
-    for core in finder.free_strips(pattern, line.copies, line.axis) {
-      if directions[line.group].allows(core) { finder.add_region(pattern, core) }
-    }
-  }
-
-  for index, group in groups {
+  // A formula's blocks are measured together, so some of its copies may lie only the other way, as
+  // a short row of `=$B$1` does on a sheet with a longer column of it. Those still get a loop, but
+  // only from the cells that are left.
+  for index, copies in formulas {
     for axis in directions[index].axes() {
-      for core in finder.free_strips(group.key, group.value, axis.other()) {
-        finder.add_region(group.key, core)
+      for strip in finder.free_strips(copies.pattern, copies.cells, axis.other()) {
+        finder.add_region(copies.pattern, strip)
       }
     }
   }
@@ -58,56 +47,42 @@ pub fn find_regions(source: Sheet) -> List<Region> {
   finder.regions.sorted_by(found => found.strip.start())
 }
 
-// Follows a formula both ways, before any cell is taken, and notes how far it's carried. Returns
-// its copies and the edits between them, which give its blocks the shapes that they were filled in.
-fn Finder.survey(edit self, pattern: Formula, copies: [Address]) -> Set<Address> {
-  var footprint = Set.of(copies)
-  for fill in Axis.all.flat_map(axis => @free_strips(pattern, copies, axis)) {
-    for position in fill.first + 1..=fill.last { _ = @carried_into.add((fill.axis, position)) }
-    footprint.extend(@edits_inside(fill, pattern))
+// The copies of each formula, with the commonest first.
+fn survey(source: Sheet) -> List<Copies> {
+  var by_formula = Map<Formula, List<Address>>()
+  for cell, written in source.cells {
+    if written is not :literal(_) { by_formula.get_or_insert(written, []).push(cell) }
   }
 
-  footprint
-}
-
-// The strip may lie across the real loops. So another formula or a blank in it may be a subtotal or
-// a spacer, unless a value runs just this way. Labeled rows that alternate are inputs and results.
-fn Finder.edits_inside(self, core: Strip, pattern: Formula) -> List<Address> {
-  cells = core.cells()
-  copies = cells.filter(cell => @source.at(cell) == pattern)
-  if copies.size == cells.size { return [] }
-
-  gaps = List.filled_by(copies.size - 1, at => {
-    Strip.spanning(core.axis, copies[at..at + 2]).inner_cells()
+  taken = Set<Address>()
+  var formulas = by_formula.map((pattern, cells) => {
+    strips = Axis.all.flat_map(axis => Splitter { source, pattern, axis, taken }.strips(cells))
+    Copies { pattern, cells, strips }
   })
 
-  alternates = gaps.size > 1 and gaps.all(gap => not gap.is_empty())
-  if alternates and cells.any(cell => @source.begins_with_text(cell, core.axis)) { return [] }
-
-  runs_through =
-    @runs_along(core.axis, pattern, copies) and not @runs_along(core.axis.other(), pattern, copies)
-  gaps
-    .filter(gap => runs_through or gap.all(cell => @source.kind(cell) is :constant | :label))
-    .flat_map(gap => gap)
+  formulas.sort_by(copies => -copies.cells.size)
+  formulas
 }
 
-// Whether one of the copies reads another in its own column, or going across, in its own row.
-fn Finder.runs_along(self, axis: Axis, pattern: Formula, copies: [Address]) -> Bool {
-  pattern.references().any(reference => copies.any(cell => {
-    target = reference.resolve(cell) else return false
-    target.line(axis) == cell.line(axis) and @source.at(target) == pattern
-  }))
+// The formula with the most copies in a line chooses first, so that a rare one is the exception,
+// however common it is elsewhere.
+fn ranked_contenders(formulas: [Copies], directions: [Direction]) -> List<Contender> {
+  var contenders = List<Contender>()
+  for index, copies in formulas {
+    for axis in directions[index].axes() {
+      for _, cells in copies.cells.group_by(cell => cell.line(axis)) {
+        if cells.size >= 2 { contenders.push(Contender { index, axis, cells }) }
+      }
+    }
+  }
+
+  contenders.sort_by(contender => -contender.cells.size)
+  contenders
 }
 
 // The strips through the copies that no region has taken yet.
 fn Finder.free_strips(self, pattern: Formula, copies: [Address], axis: Axis) -> List<Strip> {
-  free = copies.filter(cell => not @taken.has(cell))
-  var strips = List<Strip>()
-  for _, in_line in free.group_by(cell => cell.line(axis)) {
-    strips.append(@strips_through(pattern, in_line, axis))
-  }
-
-  strips
+  Splitter { source: @source, pattern, axis, taken: @taken }.strips(copies)
 }
 
 fn Finder.add_region(edit self, pattern: Formula, core: Strip) {
@@ -121,75 +96,6 @@ fn Finder.add_region(edit self, pattern: Formula, core: Strip) {
   @regions.push(Region.over(@source, strip, pattern))
 }
 
-// Splits the copies in one line until each part looks as if it was filled in one go.
-fn Finder.strips_through(self, pattern: Formula, copies: [Address], axis: Axis) -> List<Strip> {
-  if copies.size < 2 { return [] }
-
-  cut = @split_point(pattern, copies, axis) else return [Strip.spanning(axis, copies)]
-  @strips_through(pattern, copies[..cut], axis) + @strips_through(pattern, copies[cut..], axis)
-}
-
-// The index of the first copy after the split. Ties go to the middle, to keep the recursion
-// shallow.
-fn Finder.split_point(self, pattern: Formula, copies: [Address], axis: Axis) -> Int? {
-  if Strip.spanning(axis, copies).length() == copies.size { return none }
-
-  gaps = List.filled_by(copies.size - 1, at => Gap {
-    span: Strip.spanning(axis, copies[at..at + 2]),
-    copies_before: at + 1,
-    shorter_side: min(at + 1, copies.size - at - 1),
-  })
-
-  if @are_scattered(copies, gaps, axis) {
-    return gaps.max_by(gap => (gap.span.length(), gap.shorter_side))?.copies_before
-  }
-
-  walls = gaps.filter(gap => @is_wall(gap, pattern))
-  walls.max_by(gap => gap.shorter_side)?.copies_before
-}
-
-// `span` runs from one copy to the next, and includes both.
-data Gap { span: Strip, copies_before: Int, shorter_side: Int }
-
-// Copies have to outnumber the cells between them. But two that touch were surely filled, and then
-// any amount of the rest may have been typed over with numbers.
-fn Finder.are_scattered(self, copies: [Address], gaps: [Gap], axis: Axis) -> Bool {
-  strip = Strip.spanning(axis, copies)
-  if gaps.all(gap => gap.span.length() > 2) { return strip.length() - copies.size >= copies.size }
-
-  // This stops early, since a few copies may be a whole sheet apart.
-  var others = 0
-  for gap in gaps {
-    for position in gap.span.first + 1..gap.span.last {
-      if @source.kind(strip.at(position)) is not :constant { others += 1 }
-      if others >= copies.size { return true }
-    }
-  }
-
-  false
-}
-
-// Whether the gap holds another region, the end of a table or a change of rule.
-fn Finder.is_wall(self, gap: Gap, pattern: Formula) -> Bool {
-  inside = gap.span.inner_cells()
-  if inside.any(cell => @taken.has(cell)) or @ends_table(inside, gap.span, pattern) { return true }
-
-  rivals = inside.filter(cell => @source.kind(cell) is :formula).group_by(cell => @source.at(cell))
-  rivals.any((_, rival) => rival.size >= rule_change_copies and rival.size > gap.shorter_side)
-}
-
-// A row with no figures ends a table, unless the formula would still make sense there, and so an
-// edit took its only figure. A mix of blanks, text and numbers looks like the top of a new table.
-fn Finder.ends_table(self, inside: [Address], span: Strip, pattern: Formula) -> Bool {
-  dividers = inside.filter(cell => @source.is_divider(cell, span.axis))
-  if dividers.is_empty() { return false }
-
-  are_edits = inside.all(cell => @source.kind(cell) == @source.kind(dividers[0]))
-    and pattern.references().any(reference => reference.index(span.axis) is :relative(_))
-    and [dividers[0], dividers[dividers.size - 1]].any(cell => @would_fit(pattern, cell, span))
-  not are_edits
-}
-
 // Counts the cells past one end of the copies that look like copies edited by hand. They have to
 // be told from starting values, totals, results, a run of data and a change of rule.
 fn Finder.edits_beyond(self, core: Strip, pattern: Formula, step: Int) -> Int {
@@ -198,10 +104,9 @@ fn Finder.edits_beyond(self, core: Strip, pattern: Formula, step: Int) -> Int {
     is_edit = not @taken.has(cell)
       and @may_be_edit(cell, edge, core.axis)
       and @source.at(cell) != pattern
-      and not @is_total(cell, core)
-      and not @is_result(cell, core)
+      and not @closing_rows.has(cell, core)
       and not @starts_rule(cell, core.axis, step)
-      and @would_fit(pattern, cell, core)
+      and Fill { pattern, strip: core }.would_fit(@source, cell)
     if not is_edit { break }
 
     edits += 1
@@ -246,7 +151,7 @@ fn Finder.doubtful_end(self, core: Strip, pattern: Formula, step: Int) -> Addres
   cell = try edge.moved(core.axis, step)
   is_edit = not @taken.has(cell)
     and not @may_be_heading(cell, core.axis, pattern)
-    and not @may_be_total(cell, edge, core.axis)
+    and not @closing_rows.may_have(cell, core)
     and @looks_edited(cell, edge, core, pattern)
   if not is_edit { return none }
 
@@ -259,15 +164,17 @@ fn Finder.doubtful_end(self, core: Strip, pattern: Formula, step: Int) -> Addres
 // A blank or text looks edited where the table or its running value goes on, and a number where its
 // input is missing.
 fn Finder.looks_edited(self, cell: Address, edge: Address, core: Strip, pattern: Formula) -> Bool {
-  is_in_table = not @is_result(cell, core)
+  is_in_table = not @closing_rows.has(cell, core)
   match @source.kind(cell) {
     :formula => false
     :blank | :label => ((is_in_table and @table_goes_on(cell, edge, core.axis, pattern))
         or @cuts_off_start(cell, edge, pattern))
-      and @would_fit(pattern, cell, core)
+      and Fill { pattern, strip: core }.would_fit(@source, cell)
     :constant => {
       missing = @missing_inputs(pattern, cell, core)
-      is_in_table and not missing.is_empty() and @would_fit(pattern, cell, core, excused: missing)
+      is_in_table
+        and not missing.is_empty()
+        and Fill { pattern, strip: core }.would_fit(@source, cell, excused: missing)
     }
   }
 }
@@ -288,10 +195,10 @@ fn Finder.missing_inputs(self, pattern: Formula, cell: Address, core: Strip) -> 
     if reference.index(core.axis) is :fixed(_) { continue }
 
     target = reference.resolve(cell) else continue
-    match (@source.kind(target), is_farther_out(target, cell, core)) {
+    match (@source.kind(target), Fill { pattern, strip: core }.is_farther_out(target, cell)) {
       (:blank, false) => missing.push(reference)
       (:blank, true) => missing_beyond.push(reference)
-      (_, true) if not @is_result(target, core) => has_start = true
+      (_, true) if not @closing_rows.has(target, core) => has_start = true
       else => {}
     }
   }
@@ -343,67 +250,9 @@ fn Finder.may_be_heading(self, cell: Address, axis: Axis, pattern: Formula) -> B
   @source.kind(cell) is not :constant or parts.all(part => @source.kind(part) is :label)
 }
 
-// Whether the cell's row has a label such as "Total" in the first column.
-fn Finder.may_be_total(self, cell: Address, edge: Address, axis: Axis) -> Bool {
-  @is_labeled(cell, axis) and not @is_labeled(edge, axis)
-}
-
-fn Finder.is_labeled(self, cell: Address, axis: Axis) -> Bool {
-  @source.kind(axis.address(1, cell.position(axis))) is :label
-}
-
-// Whether the cell is in a row of results below the strip, such as `Pension,=C5/20`.
-fn Finder.is_result(self, cell: Address, core: Strip) -> Bool {
-  position = cell.position(core.axis)
-  position > core.last
-    and @source.begins_with_text(cell, core.axis)
-    and not @source.begins_with_text(core.at(position - 1), core.axis)
-    and not @carried_into.has((core.axis, position))
-}
-
-fn Finder.is_total(self, cell: Address, core: Strip) -> Bool {
-  areas = @source.at(cell).areas(cell)
-  areas.any(area => area.has(core.start())) and areas.any(area => area.has(core.end()))
-}
-
 // This allows for one exception among the new rule's first copies.
 fn Finder.starts_rule(self, cell: Address, axis: Axis, step: Int) -> Bool {
   ahead = List.filled_by(rule_change_copies + 1, distance => cell.moved(axis, step * distance))
   copies = ahead.count(next => next is some(other) and @source.at(other) == @source.at(cell))
   @source.kind(cell) is :formula and copies >= rule_change_copies
-}
-
-// Whether a copy of the pattern would make sense in this cell.
-fn Finder.would_fit(
-  self,
-  pattern: Formula,
-  cell: Address,
-  core: Strip,
-  excused: List<Reference> = [],
-) -> Bool {
-  if pattern.areas(cell).any(area => area.has(cell)) { return false }
-
-  pattern.references().all(input => excused.has(input) or @finds_input(input, cell, core))
-}
-
-fn is_farther_out(target: Address, cell: Address, core: Strip) -> Bool {
-  (there, here) = (target.position(core.axis), cell.position(core.axis))
-  if here < core.first { there < here } else { there > here }
-}
-
-// A heading is no input, and nor is a total beyond the table, though a running sum inside it is.
-// Other text, or a blank, is one only if a real copy reads the like.
-fn Finder.finds_input(self, reference: Reference, cell: Address, core: Strip) -> Bool {
-  if reference.index(core.axis) is :fixed(_) { return true }
-
-  target = reference.resolve(cell) else return false
-  if @source.is_divider(target, core.axis) { return false }
-
-  kind = @source.kind(target)
-  if kind.is_figure() {
-    return not (is_farther_out(target, cell, core) and @is_total(target, core))
-  }
-
-  core.cells()
-    .any(member => reference.resolve(member) is some(usual) and @source.kind(usual) == kind)
 }

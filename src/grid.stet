@@ -100,6 +100,12 @@ pub fn Strip.inner_cells(self) -> List<Address> {
   List.filled_by(@length() - 2, step => @at(@first + 1 + step))
 }
 
+// The neighbor, on the strip's side, of a cell that's in its line and past one of its ends.
+pub fn Strip.inward_from(self, cell: Address) -> Address {
+  position = cell.position(@axis)
+  @at(if position < @first { position + 1 } else { position - 1 })
+}
+
 pub fn Strip.area(self) -> Area { Area.between(@start(), @end()) }
 
 // Whether two strips along the same axis share a cell.
