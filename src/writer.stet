@@ -8,6 +8,7 @@ import ./region { Region }
 import ./remarks
 import ./schedule { Loop, Piece }
 import ./sheet { Kind, Sheet }
+import ./warnings
 
 const data_line_width = 100
 
@@ -30,7 +31,7 @@ pub fn write(source: Sheet, regions: [Region], places: Places = number.places) -
 
   var paragraphs: List<Text> = [
     "// {remarks.summary(source, regions)}\n",
-    remarks.warnings(source, regions).map(warning => "// {warning}\n").join(""),
+    warnings.for_sheet(source, regions).map(warning => "// {warning}\n").join(""),
     writer.declarations(),
     writer.constants(:label),
     writer.constants(:constant),
