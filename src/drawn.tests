@@ -5,6 +5,7 @@ import ./csv_text { as_csv }
 import ./grid { Address }
 import ./model { Cells, Mark, Shown, Spot, Term, one }
 import ./program
+import ./reader
 import ./sheet { Sheet }
 import ./translate
 
@@ -267,7 +268,7 @@ fn expect_model_values(edit rng: Rng, cells: Cells) {
 
   source = Sheet.parse(typed_sheet(edit rng, cells))
   expect sheet.to_csv(source.values) == expected
-  expect sheet.to_csv(program.run(program.parse(translate.translate(source)))) == expected
+  expect sheet.to_csv(program.run(reader.parse(translate.translate(source)))) == expected
 
   for places in 0..=18 {
     expect sheet.to_csv(source.values, places)
@@ -275,7 +276,7 @@ fn expect_model_values(edit rng: Rng, cells: Cells) {
   }
 
   shortened = translate.translate(source, rng.below(18))
-  expect sheet.to_csv(program.run(program.parse(shortened))) == expected
+  expect sheet.to_csv(program.run(reader.parse(shortened))) == expected
 }
 
 test "the sheet and its program both give the model's values" (seed: u64) {

@@ -2,7 +2,7 @@
 import random { Rng }
 import ./drawn
 import ./model { Cells, Mark, Spot, Term, one }
-import ./program
+import ./reader
 import ./sheet { Sheet }
 import ./translate
 
@@ -151,7 +151,7 @@ fn expect_listed(edit rng: Rng, made: Cells, edited: Cells) {
 
   source = Sheet.parse(drawn.typed_sheet(edit rng, after))
   for places in [18, rng.below(18)] {
-    listing = program.parse_listing(translate.translate(source, places))
+    listing = reader.parse_listing(translate.translate(source, places))
     expect listing.exceptions.map(each => (each.cell, each.comment)).sorted()
       == odd
         .map(spot => (drawn.address(spot), expected_comment(spot, before, after, places)))

@@ -4,6 +4,7 @@ import io
 import system
 import ./number { Places }
 import ./program
+import ./reader
 import ./sheet { Refusal, Sheet }
 import ./translate
 
@@ -45,7 +46,7 @@ fn first_bad_line(bytes: [u8]) -> Int {
 fn output_of(command: Command) -> Text {
   match command {
     :translate(file, figures) => translate.translate(Sheet.parse(read_text(file)), figures.places)
-    :run(file, figures) => sheet.to_csv(program.run(program.parse(read_text(file))), figures.places)
+    :run(file, figures) => sheet.to_csv(program.run(reader.parse(read_text(file))), figures.places)
     :values(file, figures) => sheet.to_csv(Sheet.parse(read_text(file)).values, figures.places)
   }
 }

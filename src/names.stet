@@ -2,10 +2,10 @@
 import unicode
 import ./formula { Reference }
 import ./grid { Address, Axis, Position, Strip }
-import ./program
 import ./region { Region }
 import ./sheet { Sheet }
 import ./tables { Edge }
+import ./words
 
 // A column or a row that a loop goes along, or that's at a corner of a lookup's table. Two tables
 // in one column make two series.
@@ -90,7 +90,7 @@ fn Names.name_strip(
   in_line = headings.get((axis, line)) else []
   heading = in_line[..in_line.partition_point(cell => cell.position(axis) <= limit)].last()
   series = @by_heading.get((axis, line, heading)) else {
-    plain = "{program.line_word(axis)}_{axis.other().position_text(line).lower_ascii()}"
+    plain = "{words.line_word(axis)}_{axis.other().position_text(line).lower_ascii()}"
     wanted = if heading is some(cell) { name_from(source, cell) } else { none }
     Series { name: @unused(wanted else plain), axis, line }
   }
@@ -188,7 +188,7 @@ fn Names.unused(edit self, wanted: Str) -> Text {
   claim every name, _ in old @uses { @uses.has(name) }
 
   var name: Text = wanted, count = @uses.get(wanted) else 1
-  while @uses.has(name) or program.is_reserved(name) {
+  while @uses.has(name) or words.is_reserved(name) {
     count += 1
     name = "{wanted}_{count}"
   }
@@ -203,7 +203,7 @@ fn name_from(source: Sheet, cell: Address) -> Text? {
   :literal(:text(label)) = source.at(cell) else return none
   var spaced = ""
   for c in unicode.lower(label).replace("%", " percent ").chars {
-    spaced.push_char(if program.is_name_char(c) { c } else { ' ' })
+    spaced.push_char(if words.is_name_char(c) { c } else { ' ' })
   }
 
   name = spaced.words().list().join("_")

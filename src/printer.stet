@@ -3,9 +3,9 @@ import ./formula { Call, Formula, Reference }
 import ./grid { Address, Strip }
 import ./names as naming { Names }
 import ./number { Places }
-import ./program
 import ./tables
 import ./value { Value }
+import ./words
 
 // A formula is written for one cell, or for each turn of a loop along a region's strip.
 pub type Home = cell(Address) | strip(Strip)
@@ -75,7 +75,7 @@ fn Printer.moving(self, reference: Reference) -> Text? {
   swept = try naming.swept(reference, strip)
   offset = swept.first - strip.first
   shift = if offset < 0 { " - {-offset}" } else if offset > 0 { " + {offset}" } else { "" }
-  "{@names.of_strip(swept)}[{program.counter(strip.axis)}{shift}]"
+  "{@names.of_strip(swept)}[{words.counter(strip.axis)}{shift}]"
 }
 
 fn Printer.cells(self) -> Strip {

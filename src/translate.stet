@@ -5,6 +5,7 @@ import ./formula { Formula, Reference }
 import ./grid { Address, Axis }
 import ./number { Places }
 import ./program { Assignment, Exception, Origin }
+import ./reader
 import ./region { Region }
 import ./remarks
 import ./sheet { Refusal, Sheet }
@@ -26,7 +27,7 @@ fn is_faithful(
   regions: [Region],
   places: Places = number.places,
 ) -> Bool {
-  listing = program.parse_listing(text) catch Refusal(_) { return false }
+  listing = reader.parse_listing(text) catch Refusal(_) { return false }
   steps = listing.assignments
   values = program.run(steps) catch Refusal(_) { return false }
 

@@ -93,7 +93,7 @@ test "the check notices a finder that misses a loop, or steps around an edit" {
 
 fn expect_same_values(text: Str) {
   source = Sheet.parse(text)
-  expect program.run(program.parse(translate(source))) == source.values
+  expect program.run(reader.parse(translate(source))) == source.values
 }
 
 test "awkward sheets" {
@@ -211,8 +211,8 @@ type CopiedColumn = Int where 1 <= it <= 6
 test "hand edits to the example are all listed, and nothing else is" (
   edits: [(CopiedRow, CopiedColumn, Bool); 2],
 ) {
-  var reader = csv.reader_with_blank_lines(pension.utf8() else panic("it's ASCII"), ',')
-  var rows = reader.read_all(), expected = Set<Text>()
+  var input = csv.reader_with_blank_lines(pension.utf8() else panic("it's ASCII"), ',')
+  var rows = input.read_all(), expected = Set<Text>()
   expected.extend(["B19", "D25", "F33"])
   for (row, column, is_typed_over) in edits {
     if is_typed_over { rows[row - 1][column - 1] = "7" } else { rows[row - 1][column - 1] += "+0" }
@@ -220,7 +220,7 @@ test "hand edits to the example are all listed, and nothing else is" (
     _ = expected.add("{Address { row, column }}")
   }
 
-  steps = program.parse(translate(Sheet.parse(as_csv(rows))))
+  steps = reader.parse(translate(Sheet.parse(as_csv(rows))))
   expect Set.of(steps.filter(step => step.origin is :exception).map(step => "{step.cell}"))
     == expected
 }
@@ -231,5 +231,5 @@ test "a damaged sheet or program is used or refused, and never panics" (at: u16,
   typed[Int(at) % typed.size] = damage[Int(choice) % damage.size]
   listing[Int(at) % listing.size] = damage[Int(choice) % damage.size]
   _ = translate(Sheet.parse(typed.utf8_lossy())) catch Refusal(_) {}
-  _ = program.run(program.parse(listing.utf8_lossy())) catch Refusal(_) {}
+  _ = program.run(reader.parse(listing.utf8_lossy())) catch Refusal(_) {}
 }

@@ -3,12 +3,12 @@ import ./grid { Address, Axis, Strip }
 import ./names as naming { Names }
 import ./number { Places }
 import ./printer { Printer }
-import ./program
 import ./region { Region }
 import ./remarks
 import ./schedule { Loop, Piece }
 import ./sheet { Kind, Sheet }
 import ./warnings
+import ./words
 
 const data_line_width = 100
 
@@ -52,7 +52,7 @@ fn Writer.declarations(self) -> Text {
   var text = ""
   for series in @names.all_series() {
     line = series.axis.other().position_text(series.line)
-    text.add("{program.line_word(series.axis)} {series.name} @ {line}\n")
+    text.add("{words.line_word(series.axis)} {series.name} @ {line}\n")
   }
 
   text
@@ -141,7 +141,7 @@ fn Writer.whole_loop(self, whole: Loop) -> Text {
   turns = span(extent, whole.is_backward)
   title =
     Set.of(whole.pieces.map(piece => @names.of_strip(@region_of(piece).strip))).keys().join("_and_")
-  var text = "loop {title}: {program.counter(whole.axis)} {turns}\n"
+  var text = "loop {title}: {words.counter(whole.axis)} {turns}\n"
   carried = whole.pieces.flat_map(piece => remarks.carried_strips(@region_of(piece)))
   for piece in whole.pieces {
     found = @region_of(piece)
@@ -169,7 +169,7 @@ fn Writer.loop_formula(self, piece: Piece) -> Text {
   may_name_cells = piece.strip.cells().any(cell => not found.is_exception(cell))
   pattern =
     Printer { names: @names, home: :strip(found.strip), may_name_cells }.formula(found.pattern)
-  "{@names.of_strip(found.strip)}[{program.counter(found.strip.axis)}] = {pattern}"
+  "{@names.of_strip(found.strip)}[{words.counter(found.strip.axis)}] = {pattern}"
 }
 
 fn Writer.exceptions(self, piece: Piece) -> Text {
