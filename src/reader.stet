@@ -2,7 +2,7 @@
 import scan { Scanner }
 import ./formula { Formula, Index, Offset, Reference }
 import ./grid { Address, Axis, Position, Strip }
-import ./layout { Layout }
+import ./layout { Statements }
 import ./parser
 import ./program { Assignment, Exception, Listing, Origin }
 import ./sheet { Refusal }
@@ -11,10 +11,9 @@ import ./words { counter, eat_keyword, is_reserved, line_word, next_word, read_w
 pub fn parse(text: Str) -> List<Assignment> { parse_listing(text).assignments }
 
 pub fn parse_listing(text: Str) -> Listing {
-  var input = scan.new(text, layout.comments), reader = Reader {}
-  lines = Layout.new(text)
-  while input.skip_to_token() is not none {
-    reader.read_statement(edit input, lines) catch e {
+  var statements = Statements.new(text), reader = Reader {}
+  while not statements.is_finished() {
+    reader.read_statement(edit statements) catch e {
       fail Refusal { message: "line {e.line}: {e.message}" }
     }
   }
@@ -31,9 +30,9 @@ type Reader {
   loop_formulas: Int = 0,
 }
 
-fn Reader.read_statement(edit self, edit input: Scanner, lines: Layout) {
-  if next_word(input) == "loop" { return @read_loop(edit input, lines) }
-  lines.read_next(edit input, begins_statement, own => @read_simple_statement(edit own))
+fn Reader.read_statement(edit self, edit statements: Statements) {
+  if statements.next_word() == "loop" { return @read_loop(edit statements) }
+  statements.read_next(begins_statement, own => @read_simple_statement(edit own))
 }
 
 fn begins_statement(code: Str) -> Bool { words.statement_keywords.has(next_word(scan.new(code))) }
@@ -104,17 +103,15 @@ fn Reader.read_data(edit self, edit input: Scanner) {
 }
 
 // A loop's first line, each of its formulas and exceptions, and its `end` are separate statements.
-fn Reader.read_loop(edit self, edit input: Scanner, lines: Layout) {
-  (axis, span) = lines.read_next(edit input, begins_loop_body, read_loop_heading)
+fn Reader.read_loop(edit self, edit statements: Statements) {
+  (axis, span) = statements.read_next(begins_loop_body, read_loop_heading)
   var body = List<Assignment>()
-  while not eat_keyword(edit input, "end") {
-    if input.skip_to_token() is none {
-      fail input.error_at(lines.end(), "expected a formula or end")
-    }
+  while not statements.eat_keyword("end") {
+    if statements.is_finished() { fail statements.error_at_end("expected a formula or end") }
 
     (strip, written) =
-      lines.read_next(edit input, begins_statement, own => @read_loop_formula(edit own, axis, span))
-    body.append(@read_exceptions(edit input, lines, strip, written))
+      statements.read_next(begins_statement, own => @read_loop_formula(edit own, axis, span))
+    body.append(@read_exceptions(edit statements, strip, written))
   }
 
   // The sort is stable, so each turn keeps the order of the loop's lines.
@@ -158,25 +155,21 @@ fn Reader.read_loop_formula(
 // The steps of a loop's formula, with any exceptions that come after it.
 fn Reader.read_exceptions(
   edit self,
-  edit input: Scanner,
-  lines: Layout,
+  edit statements: Statements,
   strip: Strip,
   written: Formula,
 ) -> List<Assignment> {
   @loop_formulas += 1
   origin = Origin.loop_formula(@loop_formulas, strip.axis)
   var steps = Map.of(strip.cells(), cell => (cell, Assignment { cell, written, origin }))
-  while next_word(input) == "except" {
-    _ = input.skip_to_token()
-    start = input.offset()
-    step = lines.read_next(edit input, begins_statement, own => @read_exception(edit own, steps))
-    _ = input.skip_to_token()
-    comment = first_comment(input.text_since(start))
+  while statements.next_word() == "except" {
+    start = statements.offset()
+    step = statements.read_next(begins_statement, own => @read_exception(edit own, steps))
     @exceptions.push(Exception {
       cell: step.cell,
       written: step.written,
       replaced: written,
-      comment,
+      comment: statements.comment_since(start),
     })
 
     steps[step.cell] = step
@@ -193,17 +186,6 @@ fn Reader.read_exception(self, edit input: Scanner, steps: Map<Address, Assignme
   if replaced.origin is :exception { fail input.error("{cell} is set twice") }
 
   Assignment { ..@read_assignment(edit input, cell), origin: :exception }
-}
-
-// Two slashes inside quotes don't begin a comment.
-fn first_comment(statement: Str) -> Text {
-  var input = scan.new(statement), is_quoted = false
-  while is_quoted or not input.eat("//") {
-    c = input.next() else return ""
-    if c == '"' { is_quoted = not is_quoted }
-  }
-
-  input.eat_until('\n').trim()
 }
 
 fn Reader.read_formula(self, edit input: Scanner, loop_axis: Axis?) -> Formula {
