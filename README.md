@@ -1,45 +1,119 @@
 # unsheet
 
-Turns a sheet of copied formulas, such as a pension projection, into a short program. Each run of
-copies becomes a loop named from its heading, and the loops go in dependency order. Each cell that
-was edited by hand is kept. It's listed beside the loop that it interrupts, apart from
+unsheet turns a sheet of copied formulas, such as a pension projection, into a short program. It's for
+people who rely on such a sheet, and need to see what it works out and where somebody edited it by hand.
+
+In this sheet a pot grows by 5% a year, but somebody has typed 1200 over the formula for 2030. Build the
+command with `stet build -o out/unsheet`, and then run this:
+
+```sh
+out/unsheet translate - <<'END'
+Year,Pot
+2027,1000
+2028,=B2*1.05
+2029,=B3*1.05
+2030,1200
+2031,=B5*1.05
+END
+```
+
+It prints this program:
+
+```text
+// 3 formulas, 1 copied region, 1 exception
+
+column pot @ B
+
+data A1:B1 = "Year", "Pot"
+
+data A2:A6 = 2027, 2028, 2029, 2030, 2031
+pot[2] = 1000
+
+loop pot: row 3 to 6
+  pot[row] = pot[row - 1] * 1.05  // running value
+    except pot[5] = 1200  // B5: typed in; the loop would give 1157.625
+end
+```
+
+The copied formula has become a loop, which is named from its heading. The `except` line shows the hand
+edit, and what the formula would give there. In a larger sheet, each loop comes after those that it
+depends on. Every edit is kept, and is listed beside the loop that it interrupts, apart from
 [the edits that can't be told from the layout](#edits-that-arent-listed).
 
-    stet release -o out/unsheet
+## Running it
+Export your sheet [as CSV, with its formulas showing](#sheets), and give the file to `translate`. Two
+other commands let you compare the program's figures with the sheet's. You can try all three on
+[a forty-year projection](examples/pension.csv) and [its program](examples/pension.loops):
 
     out/unsheet translate examples/pension.csv   # prints the program
     out/unsheet run examples/pension.loops       # runs a program, and prints its values as CSV
     out/unsheet values examples/pension.csv      # calculates the sheet itself, for comparison
 
-Here is part of [that program](examples/pension.loops):
-
-    loop salary: row 8 to 46
-      salary[row] = round(salary[row - 1] * (1 + salary_growth), 2)  // running value
-        except salary[19] = 61000  // B19: typed in; the loop would give 59881.95
-    end
-
 A file named `-` is standard input. The exit code is 1 if the input is refused, 2 for a wrong
 command line or an unreadable file, and 3 if output was lost.
 
-## Pounds and pence
-Figures are printed to as many as eighteen decimal places, with no trailing zeros. To shorten them,
-write `--places N` after any of the commands, where N is a whole number from 0 to 18:
+To make a copy for other people, use `stet release -o out/unsheet`, which runs the proofs and tests first.
 
-    $ echo '2027,=100/3,=100/3,=100/3,=SUM(B1:D1)' | out/unsheet values --places 2 -
-    2027,33.33,33.33,33.33,100
+## How far to trust it
+The arithmetic and the searches of lookups are proved, as set out below. Each program is checked against
+its sheet before it's printed. Reading the sheet is only tested, and so is finding its *regions*, which
+are the runs of cells that one formula seems to have been copied into. So it isn't proved that every
+hand edit is listed, and [some aren't](#edits-that-arent-listed).
 
-The sheet is still worked out to eighteen places, so **a printed total may be a penny away from the
-sum of its printed parts,** as it is here, or more if there are many parts.
+**Proved.** The compiler has shown that these hold for every input.
+- Adding and subtracting are exact. A product, a quotient, a whole power, a `SUM` or an `AVERAGE` is
+  the exact answer rounded once to eighteen places, with a half going away from zero. `ROUND`,
+  `ROUNDUP` and `ROUNDDOWN` give the right figure for any count of digits, and the comparisons are
+  right. These give an error only if the answer is too large, there's a division by zero, or an
+  exponent is beyond ±36,600. Fetching the numbers from their cells, and what happens to blanks,
+  text and errors, is only tested.
+- Shortening a number to N places gives the full figure rounded once, with a half going away from
+  zero, even at the size limit. At 18 places it changes nothing. Writing out its digits, and that each
+  command shortens the right figures, is only tested.
+- A numeral, with or without `%`, is read exactly or refused. Finding where it begins and ends, and
+  its sign, is only tested.
+- The cells that are found for a range are the filled cells of its rectangle, and no others. That a
+  function then counts each of them once is only tested.
+- Given its key, its table and its kind of search, a lookup finds just the entry that the rules above
+  pick, and gives an error only where they call for one. No entry of the searched line ever lies
+  between the one found and the key. Positions lead to the right cell, or the right error. The steps
+  around that are only tested: working out the arguments, choosing the row or column to search, and
+  turning what was found into the answer.
+- When a reference is copied, a fixed row or column stays put, and a relative one moves with it.
+- A region's exceptions are exactly its cells that aren't copies of its formula, and each keeps its
+  own contents. Where the region begins and ends is a guess, which is only tested.
+- A command prints its result only after it has worked all of it out without being refused. If it
+  then exits with 0, it has printed exactly that result.
 
-`values` and `run` round each number once, with a half going away from zero. That includes rates, so
-3.5% is printed as 0.04 at two places. Trailing zeros are dropped, nothing is printed as `-0`, and a
-number may round up to 10000000000000. Text and errors are printed as they are.
+**Checked on every translation.** The program's text is read back and run before it's printed. If any
+of these fails, the command stops with exit code 101 and prints no program.
+- Every cell gets the sheet's value by the sheet's formula, and none is used before it's set.
+- Only true copies share a loop's formula, and each region's exceptions are listed.
+- Whatever regions were found, two copies side by side aren't both left out of the loops. Nor is a
+  single odd cell between two copies, unless its row has only blanks and text, or one of those
+  copies is itself an exception or belongs to a loop that crosses. Longer gaps, and a loop's ends,
+  aren't checked in this way.
+- Each exception's comment names its cell, and has the figures that the printed program gives, to the
+  places that were asked for. "The loop would give" is the loop's formula in that one cell, with all
+  other cells as they are now, so it includes the effect of any earlier exception.
 
-`translate` shortens the figures in its comments, and says "the same" only if the full figures are
-equal, so a comment may show one shortened figure twice. Numbers that were typed into cells and
-formulas stay in full, so that the program still gives exactly the sheet's values:
+The check reads, calculates and prints values with the same code as the translation, so it can't
+find a mistake in that code.
 
-    except pot[5] = 1100.0049  // B5: typed in; the loop would give 1072.83
+**Only tested.** These have been tried on examples, many of them drawn at random, but aren't proved.
+- Random sheets are compared with a small spreadsheet in src/model.tests, which shares no code with the
+  program. That tests the reading of formulas (precedence, `$` and ranges), the minus sign, `IFERROR`
+  and the other functions, blanks, text, errors, circular references and the printing of values. It
+  follows the same notes as the program, and nothing has been compared with a real spreadsheet.
+- Fractional powers are worked out by logarithms. They're compared with that small spreadsheet, which
+  takes repeated square roots.
+- Random tables, going down and across, test where regions begin and end. Their cells are typed over,
+  cleared, turned to text, changed, stripped of a `$` or dragged over. Just those cells have to be
+  listed, with the figures that the small spreadsheet gives when the formula is put back. The tables
+  include nearly square blocks, blank inputs and rows of results.
+- To test where a program's statements end, each kind is broken off at the places where it's unfinished.
+- Other tests cover reading the CSV file into cells, refusing an export with semicolons or tabs, the
+  names, the warnings, the other comments and the words of a refusal.
 
 ## Sheets
 A sheet is a UTF-8 CSV file whose first cell is A1. Export it with formulas showing, and without
@@ -76,6 +150,26 @@ An exponent may be fractional, as in `1.05^(1/12)`. That gives the true power of
 numbers, rounded once, so `1.21^0.5` is 1.1 but `8^(1/3)` is 1.999999999999999999. One that's within
 1E-30 of halfway may be rounded either way. With a fractional exponent, a negative base gives `#NUM!`.
 
+## Pounds and pence
+Figures are printed to as many as eighteen decimal places, with no trailing zeros. To shorten them,
+write `--places N` after any of the commands, where N is a whole number from 0 to 18:
+
+    $ echo '2027,=100/3,=100/3,=100/3,=SUM(B1:D1)' | out/unsheet values --places 2 -
+    2027,33.33,33.33,33.33,100
+
+The sheet is still worked out to eighteen places, so **a printed total may be a penny away from the
+sum of its printed parts,** as it is here, or more if there are many parts.
+
+`values` and `run` round each number once, with a half going away from zero. That includes rates, so
+3.5% is printed as 0.04 at two places. Trailing zeros are dropped, nothing is printed as `-0`, and a
+number may round up to 10000000000000. Text and errors are printed as they are.
+
+`translate` shortens the figures in its comments, and says "the same" only if the full figures are
+equal, so a comment may show one shortened figure twice. Numbers that were typed into cells and
+formulas stay in full, so that the program still gives exactly the sheet's values:
+
+    except pot[5] = 1100.0049  // B5: typed in; the loop would give 1072.83
+
 ## Lookups
 This sheet finds each member's contribution rate in a table of age bands:
 
@@ -111,11 +205,6 @@ the table's corners by their columns, or by their rows for `HLOOKUP` or a table 
 The program begins with a warning for each failed search that its cell shows, each cell where
 `IFERROR` hides an error, and each loop whose table slides along with it, as when a `$` is forgotten.
 
-**Limits.** A table has to be a range such as `$D$2:$E$4`. There are no wildcards, whole-column ranges
-such as `D:E`, or references to other sheets. Bands that are out of order anywhere give `#N/A`, where
-a spreadsheet may give a figure. Ten thousand lookups in a table of 100 rows take under a second, and
-time and memory [grow with the size of the table](#other-limits).
-
 ## Programs
 A program runs from top to bottom, and sets each cell once. You can change it and run it again. Its
 formulas are a sheet's, with names for references, and `//` starts a comment. A heading of two rows,
@@ -135,7 +224,9 @@ Outside quoted text, a statement carries on only on lines that are indented furt
 So does each line of a loop. One that's unfinished is refused, with the line where it stops. Keep
 statements level with each other: `B1 = 5`, indented under `A1 =`, carries it on as a comparison.
 
-## Edits that aren't listed
+## Limits
+
+### Edits that aren't listed
 A sheet doesn't record how far a formula was filled, so where a loop begins and ends is a guess.
 A cell that's left out of a loop keeps its contents, as a statement of its own, but it has no
 `except` line and no comment. **A cleared cell that's left out leaves no trace at all.** So compare
@@ -208,14 +299,20 @@ The guess can also err the other way, and list these though nobody edited them.
 - The gap, heading and starting value between two tables that share a formula, if a list of figures
   runs past at the side.
 
-## Other limits
+### Other limits
+**Lookups**
+- A table has to be a range such as `$D$2:$E$4`. There are no wildcards, whole-column ranges such as
+  `D:E`, or references to other sheets.
+- Bands that are out of order anywhere give `#N/A`, where a spreadsheet may give a figure.
+
 **Slow sheets**
 - A long range in every row, such as `SUM(B$2:B9)`, takes four times as long for twice the rows: a
   moment for 480 months, but about 15 seconds and up to 1 GB for 14,600 days. If interest on that sum
   is paid into it now and then, `translate` takes minutes: two if it's yearly, and over six if monthly.
 - A balance of 14,600 rows, with a rate typed into each row's formula, takes over two minutes to translate.
-- 20,000 lookups in a table of 20,000 rows take nearly 8 GB, and a minute for `values` or over four
-  for `translate`.
+- Ten thousand lookups in a table of 100 rows take under a second, but time and memory grow with the
+  size of the table. 20,000 lookups in a table of 20,000 rows take nearly 8 GB, and a minute for
+  `values` or over four for `translate`.
 
 **Names and warnings**
 - A name can come from the wrong label. A salary beside "J Smith" is `j_smith`, a row that begins
@@ -228,60 +325,3 @@ The guess can also err the other way, and list these though nobody edited them.
 - A cell that the program never sets is blank, as when a loop is cut short.
 - In a loop across, `pay[row]` is the column ROW, and `pay[end]` the column END.
 - A bare CR doesn't end a comment, so a translation that's saved with those line endings prints nothing.
-
-## How far to trust it
-**Proved**
-- Adding and subtracting are exact. A product, a quotient, a whole power, a `SUM` or an `AVERAGE` is
-  the exact answer rounded once to eighteen places, with a half going away from zero. `ROUND`,
-  `ROUNDUP` and `ROUNDDOWN` give the right figure for any count of digits, and the comparisons are
-  right. These give an error only if the answer is too large, there's a division by zero, or an
-  exponent is beyond ±36,600. Fetching the numbers from their cells, and what happens to blanks,
-  text and errors, is only tested.
-- Shortening a number to N places gives the full figure rounded once, with a half going away from
-  zero, even at the size limit. At 18 places it changes nothing. Writing out its digits, and that each
-  command shortens the right figures, is only tested.
-- A numeral, with or without `%`, is read exactly or refused. Finding where it begins and ends, and
-  its sign, is only tested.
-- The cells that are found for a range are the filled cells of its rectangle, and no others. That a
-  function then counts each of them once is only tested.
-- Given its key, its table and its kind of search, a lookup finds just the entry that the rules above
-  pick, and gives an error only where they call for one. No entry of the searched line ever lies
-  between the one found and the key. Positions lead to the right cell, or the right error. The steps
-  around that are only tested: working out the arguments, choosing the row or column to search, and
-  turning what was found into the answer.
-- When a reference is copied, a fixed row or column stays put, and a relative one moves with it.
-- A region's exceptions are exactly its cells that aren't copies of its formula, and each keeps its
-  own contents. A region is the command's guess at the run of cells that one formula was filled into.
-  That guess is only tested, so it isn't proved that every hand edit is listed.
-- A command prints its result only after it has worked all of it out without being refused. If it
-  then exits with 0, it has printed exactly that result.
-
-**Checked on every translation.** The program's text is read back and run before it's printed. If any
-of these fails, the command stops with exit code 101 and prints no program.
-- Every cell gets the sheet's value by the sheet's formula, and none is used before it's set.
-- Only true copies share a loop's formula, and each region's exceptions are listed.
-- Whatever regions were found, two copies side by side aren't both left out of the loops. Nor is a
-  single odd cell between two copies, unless its row has only blanks and text, or one of those
-  copies is itself an exception or belongs to a loop that crosses. Longer gaps, and a loop's ends,
-  aren't checked in this way.
-- Each exception's comment names its cell, and has the figures that the printed program gives, to the
-  places that were asked for. "The loop would give" is the loop's formula in that one cell, with all
-  other cells as they are now, so it includes the effect of any earlier exception.
-
-The check reads, calculates and prints values with the same code as the translation, so it can't
-find a mistake in that code.
-
-**Only tested**
-- Reading formulas (precedence, `$` and ranges), the minus sign, `IFERROR` and the other functions,
-  blanks, text, errors, circular references and the printing of values. Drawn sheets are compared
-  with a small spreadsheet in src/model.tests, which shares no code with the program. It follows the
-  same notes, and nothing has been compared with a real spreadsheet.
-- Fractional powers. The program uses logarithms, and is compared with that small spreadsheet, which
-  takes repeated square roots.
-- Where regions begin and end. Drawn tables, going down and across, have cells typed over, cleared,
-  turned to text, changed, stripped of a `$` or dragged over. Just those cells have to be listed,
-  with the figures that the small spreadsheet gives when the formula is put back. They include nearly
-  square blocks, blank inputs and rows of results.
-- Where a program's statements end. Each kind is broken off at the places where it's unfinished.
-- Reading the CSV file into cells, and refusing an export with semicolons or tabs.
-- The names, the warnings, the other comments and the words of a refusal.
