@@ -60,7 +60,7 @@ its sheet before it's printed. Reading the sheet is only tested, and so is findi
 are the runs of cells that one formula seems to have been copied into. So it isn't proved that every
 hand edit is listed, and [some aren't](#edits-that-arent-listed).
 
-**Proved.** The compiler has shown that these hold for every input.
+**Proved.** The compiler has shown that no input can get an answer that breaks these rules.
 - Adding and subtracting are exact. A product, a quotient, a whole power, a `SUM` or an `AVERAGE` is
   the exact answer rounded once to eighteen places, with a half going away from zero. `ROUND`,
   `ROUNDUP` and `ROUNDDOWN` give the right figure for any count of digits, and the comparisons are
