@@ -55,10 +55,10 @@ command line or an unreadable file, and 3 if output was lost.
 To make a copy for other people, use `stet release -o out/unsheet`, which runs the proofs and tests first.
 
 ## How far to trust it
-The arithmetic and the searches of lookups are proved, as set out below. Each program is checked against
-its sheet before it's printed. Reading the sheet is only tested, and so is finding its *regions*, which
-are the runs of cells that one formula seems to have been copied into. So it isn't proved that every
-hand edit is listed, and [some aren't](#edits-that-arent-listed).
+Most of the arithmetic is proved, and so is the way that a lookup searches its table. Each program is
+checked against its sheet before it's printed. Reading the sheet is only tested, and so is finding its
+*regions*, which are the runs of cells that one formula seems to have been copied into. So it isn't
+proved that every hand edit is listed, and [some aren't](#edits-that-arent-listed).
 
 **Proved.** The compiler has shown that no input can get an answer that breaks these rules.
 - Adding and subtracting are exact. A product, a quotient, a whole power, a `SUM` or an `AVERAGE` is
